@@ -1,0 +1,2 @@
+# pairtable
+A Stet package that stores one value for each unordered pair, triple or larger group of items.

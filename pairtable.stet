@@ -1,0 +1,3 @@
+// Packed tables with one cell for each unordered pair, triple or larger group of items.
+
+pub module

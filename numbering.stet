@@ -1,0 +1,161 @@
+// Converts between the members that a caller names, in any order, and cell numbers.
+
+import ./counting { Step, count_groups, group_count }
+import ./ranking { exact_rank, is_group, rank, rank_is_in_range, rank_of_pair, rank_of_triple }
+
+pub type GroupSize = Size where it >= 1
+
+// Says which groups have a cell. With repeats, a group can hold an item more than once.
+pub data Shape { group_size: GroupSize, has_repeats: Bool }
+
+internal fn Shape.step(self) -> Step {
+  if @has_repeats { 0 } else { 1 }
+}
+
+pub type Problem = wrong_count(Miscount) | no_such_item(Int) | repeated_item(Int) | too_many_cells
+
+pub data Miscount { expected: Int, given: Int }
+
+Problem is Shown {
+  fn text(self) -> Text {
+    match self {
+      :wrong_count(count) => "expected a list of {count.expected}, but got a list of {count.given}"
+      :no_such_item(item) => "there's no item {item}"
+      :repeated_item(item) => "item {item} is named more than once"
+      :too_many_cells => "there would be more cells than memory can address"
+    }
+  }
+}
+
+// Numbers the groups of the items `0..item_count`, and stores nothing for them.
+pub type Numbering {
+  pub readonly shape: Shape,
+  pub readonly item_count: Size,
+  pub readonly cell_count: Size,
+}
+  claim @cell_count == group_count(@item_count, @shape.group_size, @shape.step())
+
+Numbering is Equal
+
+pub fn Numbering.new(shape: Shape, item_count: Size) -> Numbering fails Problem {
+  claim fails == (group_count(item_count, shape.group_size, shape.step()) > 1 << 56)
+  claim if succeeds { result.shape == shape and result.item_count == item_count }
+
+  cell_count = count_groups(item_count, shape.group_size, shape.step()) else fail :too_many_cells
+  Numbering { shape, item_count, cell_count }
+}
+
+// Whether there's a cell for these members.
+pub spec fn Numbering.has_cell(self, members: [Int]) -> Bool {
+  members.size == @shape.group_size
+    and (every member in members { 0 <= member < @item_count })
+    and (@shape.has_repeats or are_distinct(members))
+}
+
+pub spec fn are_distinct(items: [Int]) -> Bool {
+  every j in 0..items.size {
+    every i in 0..j { items[i] != items[j] }
+  }
+}
+
+// Returns the number of the members' cell, or none if they don't have one.
+pub inline fn Numbering.find_cell(self, members: [Int]) -> Size? {
+  claim (result is not none) == @has_cell(members)
+  claim if result is some(cell) {
+    cell == exact_rank(members.sorted(), @shape.step()) and cell < @cell_count
+  }
+
+  if members.size != @shape.group_size { return none }
+
+  // Pairs and triples are put in order without allocating a list.
+  match members {
+    [a, b] => @find_pair(a, b)
+    [a, b, c] => @find_triple(a, b, c)
+    else => @find_group(members)
+  }
+}
+
+inline fn Numbering.find_pair(self, a: Int, b: Int) -> Size? {
+  step = @shape.step()
+  low = min(a, b)
+  high = max(a, b)
+  if low < 0 or high >= @item_count or high - low < step { return none }
+
+  prove [a, b].sorted() == [low, high]
+  proof rank_is_in_range([low, high], @item_count, step)
+  rank_of_pair(low, high, step)
+}
+
+inline fn Numbering.find_triple(self, a: Int, b: Int, c: Int) -> Size? {
+  step = @shape.step()
+  low = min(min(a, b), c)
+  middle = max(min(a, b), min(max(a, b), c))
+  high = max(max(a, b), c)
+  if low < 0 or high >= @item_count or middle - low < step or high - middle < step { return none }
+
+  prove [a, b, c].sorted() == [low, middle, high]
+  proof rank_is_in_range([low, middle, high], @item_count, step)
+  rank_of_triple(low, middle, high, step)
+}
+
+fn Numbering.find_group(self, members: [Int]) -> Size? {
+  proved require members.size == @shape.group_size
+  claim (result is not none) == @has_cell(members)
+  claim if result is some(cell) {
+    cell == exact_rank(members.sorted(), @shape.step()) and cell < @cell_count
+  }
+
+  step = @shape.step()
+  group = members.sorted()
+  proof sorting_gives_a_group(self, members)
+  if group[0] < 0 or group[group.size - 1] >= @item_count { return none }
+  for at in 1..group.size {
+    invariant is_group(group[..at], @item_count, step)
+
+    if group[at] - group[at - 1] < step { return none }
+  }
+
+  proof rank_is_in_range(group, @item_count, step)
+  rank(group, step)
+}
+
+// Returns the number of the members' cell, or fails with the reason that they don't have one.
+pub inline fn Numbering.cell_of(self, members: [Int]) -> Size fails Problem {
+  claim succeeds == @has_cell(members)
+  claim if succeeds { @find_cell(members) == result }
+
+  @find_cell(members) else fail @problem_with(members)
+}
+
+fn Numbering.problem_with(self, members: [Int]) -> Problem {
+  if members.size != @shape.group_size {
+    return :wrong_count(Miscount { expected: @shape.group_size, given: members.size })
+  }
+
+  if members.first_where(item => not 0 <= item < @item_count) is some(item) {
+    return :no_such_item(item)
+  }
+
+  :repeated_item(first_repeat(members) else panic("the members have a cell"))
+}
+
+fn first_repeat(items: [Int]) -> Int? {
+  claim (result is none) == are_distinct(items)
+
+  var seen = Set<Int>()
+  for at, item in items {
+    invariant every other: Int { seen.has(other) == items[..at].has(other) }
+    invariant are_distinct(items[..at])
+
+    if seen.has(item) { return item }
+    seen.add(item)
+  }
+
+  none
+}
+
+internal proof fn sorting_gives_a_group(numbering: Numbering, members: [Int]) {
+  require members.size == numbering.shape.group_size
+  claim numbering.has_cell(members)
+    == is_group(members.sorted(), numbering.item_count, numbering.shape.step())
+}

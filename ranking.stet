@@ -1,0 +1,88 @@
+// Gives each group its rank, which is its cell number. Here a group is always in ascending order.
+//
+// Groups are ordered by their highest member, then by their next highest, and so on. So a rank
+// doesn't depend on how many items there are, and a new item's groups come after all the others.
+
+import ./counting { Step, count_groups, group_count, max_count }
+
+// Whether the members are in ascending order, at least `step` apart, and all below `items`.
+pub spec fn is_group(group: [Int], items: Int, step: Step) -> Bool {
+  (every i in 0..group.size { 0 <= group[i] < items }) and every j in 0..group.size {
+    every i in 0..j { group[i] + step <= group[j] }
+  }
+}
+
+// The number of groups that come before this one. Those are the ones whose highest member is lower,
+// and the ones with the same highest member whose other members come first.
+pub spec fn exact_rank(group: [Int], step: Step) -> Int {
+  claim result >= 0
+
+  if group.size == 0 { return 0 }
+  exact_rank(group[..group.size - 1], step) + group_count(group[group.size - 1], group.size, step)
+}
+
+// The caller sees to it that the rank fits in a Size.
+pub fn rank(group: [Int], step: Step) -> Size {
+  claim result == exact_rank(group, step)
+
+  var total: Size = 0
+  for at, member in group {
+    invariant total == exact_rank(group[..at], step)
+
+    total += groups_below(member, at + 1, step)
+  }
+
+  total
+}
+
+pub inline fn rank_of_pair(low: Size, high: Size, step: Step) -> Size {
+  claim result == exact_rank([low, high], step)
+
+  groups_below(low, 1, step) + groups_below(high, 2, step)
+}
+
+pub inline fn rank_of_triple(low: Size, middle: Size, high: Size, step: Step) -> Size {
+  claim result == exact_rank([low, middle, high], step)
+
+  rank_of_pair(low, middle, step) + groups_below(high, 3, step)
+}
+
+pub inline fn groups_below(item: Size, size: Size, step: Step) -> Size {
+  claim result == group_count(item, size, step)
+
+  count_groups(item, size, step) else panic("a part of a table has more cells than the whole")
+}
+
+pub proof fn counts_grow(fewer: Int, more: Int, size: Int, step: Step) {
+  require fewer <= more
+  claim group_count(fewer, size, step) <= group_count(more, size, step)
+}
+
+pub proof fn rank_is_in_range(group: [Int], items: Int, step: Step) {
+  require is_group(group, items, step)
+  decreases group.size
+  claim exact_rank(group, step) < group_count(items, group.size, step)
+
+  if group.size > 0 {
+    highest = group[group.size - 1]
+    rank_is_in_range(group[..group.size - 1], highest + 1 - step, step)
+    counts_grow(highest + 1, items, group.size, step)
+  }
+}
+
+pub proof fn ranks_differ(a: [Int], b: [Int], items: Int, step: Step) {
+  require a.size == b.size, is_group(a, items, step), is_group(b, items, step)
+  require exact_rank(a, step) == exact_rank(b, step)
+  decreases a.size
+  claim a == b
+
+  if a.size > 0 {
+    last = a.size - 1
+    rank_is_in_range(a, a[last] + 1, step)
+    rank_is_in_range(b, b[last] + 1, step)
+    if a[last] < b[last] { counts_grow(a[last] + 1, b[last], a.size, step) }
+    if b[last] < a[last] { counts_grow(b[last] + 1, a[last], a.size, step) }
+    prove a[last] == b[last]
+    ranks_differ(a[..last], b[..last], items, step)
+  }
+}

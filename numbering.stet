@@ -1,9 +1,12 @@
 // Converts between the members that a caller names, in any order, and cell numbers.
 
 import ./counting { Step, count_groups, group_count }
-import ./ranking { exact_rank, is_group, rank, rank_is_in_range, rank_of_pair, rank_of_triple }
+import ./ranking {
+  exact_rank, is_group, rank, rank_is_in_range, rank_of_pair, rank_of_triple, unrank,
+}
 
-pub type GroupSize = Size where it >= 1
+// A group's members have to fit in a List.
+pub type GroupSize = Int where 1 <= it <= 1 << 48
 
 // Says which groups have a cell. With repeats, a group can hold an item more than once.
 pub data Shape { group_size: GroupSize, has_repeats: Bool }
@@ -60,6 +63,8 @@ pub spec fn are_distinct(items: [Int]) -> Bool {
 
 // Returns the number of the members' cell, or none if they don't have one.
 pub inline fn Numbering.find_cell(self, members: [Int]) -> Size? {
+  claim never panics
+  claim terminates
   claim (result is not none) == @has_cell(members)
   claim if result is some(cell) {
     cell == exact_rank(members.sorted(), @shape.step()) and cell < @cell_count
@@ -76,6 +81,8 @@ pub inline fn Numbering.find_cell(self, members: [Int]) -> Size? {
 }
 
 inline fn Numbering.find_pair(self, a: Int, b: Int) -> Size? {
+  proved require @shape.group_size == 2
+
   step = @shape.step()
   low = min(a, b)
   high = max(a, b)
@@ -87,6 +94,8 @@ inline fn Numbering.find_pair(self, a: Int, b: Int) -> Size? {
 }
 
 inline fn Numbering.find_triple(self, a: Int, b: Int, c: Int) -> Size? {
+  proved require @shape.group_size == 3
+
   step = @shape.step()
   low = min(min(a, b), c)
   middle = max(min(a, b), min(max(a, b), c))
@@ -125,6 +134,21 @@ pub inline fn Numbering.cell_of(self, members: [Int]) -> Size fails Problem {
   claim if succeeds { @find_cell(members) == result }
 
   @find_cell(members) else fail @problem_with(members)
+}
+
+// Returns a cell's members in ascending order, or none if there's no such cell.
+pub fn Numbering.members_of(self, cell: Int) -> List<Int>? {
+  claim never panics
+  claim terminates
+  claim (result is not none) == (0 <= cell < @cell_count)
+  claim if result is some(members) {
+    members.size == @shape.group_size
+      and is_group(members, @item_count, @shape.step())
+      and exact_rank(members, @shape.step()) == cell
+  }
+
+  if not 0 <= cell < @cell_count { return none }
+  unrank(cell, @item_count, @shape.group_size, @shape.step())
 }
 
 fn Numbering.problem_with(self, members: [Int]) -> Problem {

@@ -21,14 +21,16 @@ pub spec fn exact_rank(group: [Int], step: Step) -> Int {
   exact_rank(group[..group.size - 1], step) + group_count(group[group.size - 1], group.size, step)
 }
 
-// The caller sees to it that the rank fits in a Size.
 pub fn rank(group: [Int], step: Step) -> Size {
+  proved require every member in group { 0 <= member <= max_count }
+  proved require exact_rank(group, step) <= max_count
   claim result == exact_rank(group, step)
 
   var total: Size = 0
   for at, member in group {
     invariant total == exact_rank(group[..at], step)
 
+    proof rank_splits(group, at + 1, step)
     total += groups_below(member, at + 1, step)
   }
 
@@ -36,21 +38,87 @@ pub fn rank(group: [Int], step: Step) -> Size {
 }
 
 pub inline fn rank_of_pair(low: Size, high: Size, step: Step) -> Size {
+  proved require exact_rank([low, high], step) <= max_count
   claim result == exact_rank([low, high], step)
 
   groups_below(low, 1, step) + groups_below(high, 2, step)
 }
 
 pub inline fn rank_of_triple(low: Size, middle: Size, high: Size, step: Step) -> Size {
+  proved require exact_rank([low, middle, high], step) <= max_count
   claim result == exact_rank([low, middle, high], step)
 
   rank_of_pair(low, middle, step) + groups_below(high, 3, step)
 }
 
-pub inline fn groups_below(item: Size, size: Size, step: Step) -> Size {
+inline fn groups_below(item: Size, size: Size, step: Step) -> Size {
+  proved require group_count(item, size, step) <= max_count
   claim result == group_count(item, size, step)
 
   count_groups(item, size, step) else panic("a part of a table has more cells than the whole")
+}
+
+// Returns the group that has this rank. It finds the highest member first.
+pub fn unrank(cell: Size, items: Size, size: Size, step: Step) -> List<Int> {
+  proved require cell < group_count(items, size, step) <= max_count
+  claim result.size == size and is_group(result, items, step) and exact_rank(result, step) == cell
+
+  var group = List.filled(size, 0), rest: Size = cell, limit: Size = items
+  for at in reverse 0..size {
+    invariant group.size == size
+      and limit <= items
+      and rest < group_count(limit, at, step) <= max_count
+    invariant is_group(group[at..], items, step)
+    invariant every i in at..size { limit - 1 + step <= group[i] }
+    invariant rest + rank_of_top(group[at..], at, step) == cell
+
+    member = highest_member(rest, limit, at + 1, step)
+    proof counts_grow(member + 1, limit, at + 1, step)
+    spec above = group[at + 1..]
+    group[at] = member
+    prove group[at..][1..] == above
+    rest -= groups_below(member, at + 1, step)
+    limit = member + 1 - step
+  }
+
+  proof rank_splits(group, 0, step)
+  group
+}
+
+// The highest member of the group that has this rank, found by a binary search.
+fn highest_member(cell: Size, items: Size, size: Size, step: Step) -> Size {
+  proved require size >= 1 and cell < group_count(items, size, step) <= max_count
+  claim result < items
+  claim group_count(result, size, step) <= cell < group_count(result + 1, size, step)
+
+  var low: Size = 0, high: Size = items
+  while high - low > 1 {
+    invariant low < high <= items
+    invariant group_count(low, size, step) <= cell < group_count(high, size, step)
+
+    middle = (low + high) / 2
+    proof counts_grow(middle, items, size, step)
+    if groups_below(middle, size, step) <= cell { low = middle } else { high = middle }
+  }
+
+  low
+}
+
+// What a group's highest members add to its rank, if it has `below` other members.
+spec fn rank_of_top(top: [Int], below: Int, step: Step) -> Int {
+  claim result >= 0
+
+  if top.size == 0 { return 0 }
+  group_count(top[0], below + 1, step) + rank_of_top(top[1..], below + 1, step)
+}
+
+proof fn rank_splits(group: [Int], at: Int, step: Step) {
+  require 0 <= at <= group.size
+  decreases group.size - at
+  claim exact_rank(group, step)
+    == exact_rank(group[..at], step) + rank_of_top(group[at..], at, step)
+
+  if at < group.size { rank_splits(group, at + 1, step) }
 }
 
 pub proof fn counts_grow(fewer: Int, more: Int, size: Int, step: Step) {

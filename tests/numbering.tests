@@ -20,6 +20,25 @@ test "every ordering of a group has the group's place in a list of them all" {
   }
 }
 
+test "a cell number converts back to its members" {
+  shape = each(small_shapes())
+  item_count = each(0..7)
+  numbering = Numbering.new(shape, item_count)
+  groups = all_groups(shape, item_count)
+  for cell, group in groups { expect numbering.members_of(cell) == group }
+  expect numbering.members_of(-1) is none and numbering.members_of(groups.size) is none
+}
+
+test "conversions are exact in the largest numberings" (number: u64) {
+  (group_size, item_count) = each((1, 1 << 56), (2, 379_625_061), (3, 756_000), (7, 850), (29, 31))
+  numbering = Numbering.new(Shape { group_size, has_repeats: each(false, true) }, item_count)
+  from_start = Int(number % u64(numbering.cell_count))
+  for cell in [from_start, numbering.cell_count - 1 - from_start] {
+    members = numbering.members_of(cell) else panic("the cell is in range")
+    expect numbering.cell_of(members.reversed()) == cell
+  }
+}
+
 test "members that have no cell are refused, with the reason" {
   numbering = Numbering.new(triples, 4)
   expect numbering.cell_of([0, 1]) fails :wrong_count(Miscount { expected: 3, given: 2 })

@@ -1,0 +1,45 @@
+// This file is only here for its proofs, and the package's users can't import it. It states the
+// package's rules in terms of the calls that a user makes.
+
+import ./numbering { Numbering, sorting_gives_a_group }
+import ./ranking { ranks_differ }
+
+// Every ordering of the same members reaches the same cell.
+pub proof fn order_is_ignored(numbering: Numbering, a: [Int], b: [Int]) {
+  require is_permutation(a, b)
+  claim numbering.find_cell(a) == numbering.find_cell(b)
+
+  prove a.sorted() == b.sorted()
+}
+
+// No two groups share a cell.
+pub proof fn cells_are_not_shared(numbering: Numbering, a: [Int], b: [Int]) {
+  require numbering.find_cell(a) is some(cell) and numbering.find_cell(b) == cell
+  claim is_permutation(a, b)
+
+  sorting_gives_a_group(numbering, a)
+  sorting_gives_a_group(numbering, b)
+  ranks_differ(a.sorted(), b.sorted(), numbering.item_count, numbering.shape.step())
+}
+
+// Cell numbers have no gaps: each one converts to members that reach it.
+pub proof fn cells_have_no_gaps(numbering: Numbering, cell: Int) {
+  require 0 <= cell < numbering.cell_count
+  claim numbering.members_of(cell) is some(members) and numbering.find_cell(members) == cell
+
+  if numbering.members_of(cell) is some(members) {
+    prove members.sorted() == members
+    sorting_gives_a_group(numbering, members)
+  }
+}
+
+// A cell's number converts back to the members that reached it.
+pub proof fn members_come_back(numbering: Numbering, members: [Int], cell: Size) {
+  require numbering.find_cell(members) == cell
+  claim numbering.members_of(cell) is some(group) and group == members.sorted()
+
+  sorting_gives_a_group(numbering, members)
+  if numbering.members_of(cell) is some(group) {
+    ranks_differ(group, members.sorted(), numbering.item_count, numbering.shape.step())
+  }
+}

@@ -48,6 +48,10 @@ pub fn Numbering.new(shape: Shape, item_count: Size) -> Numbering fails Problem 
   Numbering { shape, item_count, cell_count }
 }
 
+internal fn Numbering.empty(shape: Shape) -> Numbering {
+  Numbering { shape, item_count: 0, cell_count: 0 }
+}
+
 // Whether there's a cell for these members.
 pub spec fn Numbering.has_cell(self, members: [Int]) -> Bool {
   members.size == @shape.group_size

@@ -14,3 +14,78 @@ pub const pairs: Shape = Shape { group_size: 2, has_repeats: false }
 pub const pairs_with_repeats: Shape = Shape { group_size: 2, has_repeats: true }
 pub const triples: Shape = Shape { group_size: 3, has_repeats: false }
 pub const triples_with_repeats: Shape = Shape { group_size: 3, has_repeats: true }
+
+// Holds one value for each group of the items `0..item_count()`.
+pub type Table<T: Owned> { pub readonly numbering: Numbering, pub readonly cells: List<T> }
+  claim @cells.size == @numbering.cell_count
+
+Table is Equal
+
+// Makes a table that has no items yet.
+pub fn Table.new(shape: Shape) -> Table<T> {
+  claim result.shape() == shape and result.item_count() == 0
+
+  Table { numbering: Numbering.empty(shape), cells: [] }
+}
+
+// Makes a table that has the same value in every cell.
+pub fn Table.filled<T: Owned + Copy>(shape: Shape, item_count: Size, value: T) -> Table<T>
+    fails Problem {
+  claim fails == (Numbering.new(shape, item_count) fails _)
+  claim if succeeds {
+    result.shape() == shape
+      and result.item_count() == item_count
+      and every cell in result.cells { identical(cell, value) }
+  }
+
+  numbering = Numbering.new(shape, item_count)
+  Table { numbering, cells: List.filled(numbering.cell_count, value) }
+}
+
+// Makes a table from values that are in cell order, such as another table's `cells`.
+pub fn Table.from_cells(shape: Shape, item_count: Size, take cells: List<T>) -> Table<T>
+    fails Problem {
+  claim succeeds
+    == (Numbering.new(shape, item_count) returns made and made.cell_count == old cells.size)
+  claim if succeeds {
+    result.shape() == shape
+      and result.item_count() == item_count
+      and identical(result.cells, old cells)
+  }
+
+  numbering = Numbering.new(shape, item_count)
+  if cells.size != numbering.cell_count {
+    fail :wrong_count(Miscount { expected: numbering.cell_count, given: cells.size })
+  }
+
+  Table { numbering, cells }
+}
+
+pub fn Table.shape(self) -> Shape { @numbering.shape }
+pub fn Table.item_count(self) -> Size { @numbering.item_count }
+
+// Returns the number of the members' cell, or fails with the reason that they don't have one.
+pub fn Table.cell_of(self, members: [Int]) -> Size fails Problem { @numbering.cell_of(members) }
+
+// Returns a cell's members in ascending order, or none if there's no such cell.
+pub fn Table.members_of(self, cell: Int) -> List<Int>? { @numbering.members_of(cell) }
+
+// Returns the members' value, or none if they don't have a cell. It isn't a copy, so
+// "if edit table.get(members) is some(value)" can change it in place.
+pub fn Table.get(self, members: [Int]) -> edit T? { @cells[try @numbering.find_cell(members)] }
+
+// Like `get`, by the cell's number.
+pub fn Table.get_cell(self, cell: Int) -> edit T? { @cells.get(cell) }
+
+// Replaces the members' value, or fails if they don't have a cell.
+pub fn Table.set(edit self, members: [Int], take value: T) fails Problem {
+  claim succeeds == @numbering.has_cell(members)
+  claim @numbering == old @numbering
+  claim if succeeds {
+    identical(@cells, (old @cells).with_item_at(@cell_of(members), old value))
+  } else {
+    identical(self, old self)
+  }
+
+  @cells[@numbering.cell_of(members)] = value
+}

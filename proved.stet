@@ -2,6 +2,7 @@
 // package's rules in terms of the calls that a user makes.
 
 import ./numbering { Numbering, sorting_gives_a_group }
+import ./pairtable { Table }
 import ./ranking { ranks_differ }
 
 // Every ordering of the same members reaches the same cell.
@@ -41,5 +42,20 @@ pub proof fn members_come_back(numbering: Numbering, members: [Int], cell: Size)
   sorting_gives_a_group(numbering, members)
   if numbering.members_of(cell) is some(group) {
     ranks_differ(group, members.sorted(), numbering.item_count, numbering.shape.step())
+  }
+}
+
+// A value that's set is read back by every ordering of its members, and by no other members.
+pub fn set_then_get(edit table: Table<Int>, members: [Int], value: Int, other: [Int]) {
+  claim if succeeds {
+    table.get(other)
+      == if is_permutation(other, members) { some(value) } else { (old table).get(other) }
+  }
+
+  table.set(members, value)
+  proof if is_permutation(other, members) {
+    order_is_ignored(table.numbering, other, members)
+  } else if table.numbering.find_cell(other) == table.numbering.find_cell(members) {
+    cells_are_not_shared(table.numbering, other, members)
   }
 }

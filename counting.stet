@@ -90,7 +90,7 @@ proof fn small_counts(items: Int, step: Step) {
   if items > 0 { small_counts(items - 1, step) }
 }
 
-proof fn counts_are_binomials(items: Int, size: Int, step: Step) {
+pub proof fn counts_are_binomials(items: Int, size: Int, step: Step) {
   require size >= 1
   decreases max(items, 0) + size
 

@@ -2,7 +2,7 @@
 
 import ./counting { Step, count_groups, group_count }
 import ./ranking {
-  exact_rank, is_group, rank, rank_is_in_range, rank_of_pair, rank_of_triple, unrank,
+  advance, exact_rank, is_group, rank, rank_is_in_range, rank_of_pair, rank_of_triple, unrank,
 }
 
 // A group's members have to fit in a List.
@@ -145,14 +145,52 @@ pub fn Numbering.members_of(self, cell: Int) -> List<Int>? {
   claim never panics
   claim terminates
   claim (result is not none) == (0 <= cell < @cell_count)
-  claim if result is some(members) {
-    members.size == @shape.group_size
-      and is_group(members, @item_count, @shape.step())
-      and exact_rank(members, @shape.step()) == cell
-  }
+  claim if result is some(members) { @is_group_of(members, cell) }
 
   if not 0 <= cell < @cell_count { return none }
   unrank(cell, @item_count, @shape.group_size, @shape.step())
+}
+
+// Whether these are the cell's members, in ascending order.
+pub spec fn Numbering.is_group_of(self, group: [Int], cell: Int) -> Bool {
+  group.size == @shape.group_size
+    and is_group(group, @item_count, @shape.step())
+    and exact_rank(group, @shape.step()) == cell
+}
+
+// Visits the cells from `first` on, in order, with their members.
+internal inline fn Numbering.each_from<E>(self, first: Size, visit: fn(Int, [Int]) fails E)
+    fails E {
+  if first >= @cell_count { return }
+
+  step = @shape.step()
+  var group = unrank(first, @item_count, @shape.group_size, step)
+  for cell in first..@cell_count {
+    invariant cell == @cell_count or @is_group_of(group, cell)
+
+    visit(cell, group)
+    if cell + 1 < @cell_count { advance(edit group, @item_count, step) }
+  }
+}
+
+// Makes a value for each cell from `first` on.
+internal fn Numbering.values_from<T: Owned, E>(
+  self,
+  first: Size,
+  value_of: fn([Int]) -> T fails E,
+) -> List<T> fails E {
+  require first <= @cell_count
+  claim if succeeds { result.size == @cell_count - first }
+
+  var values = List<T>()
+  values.reserve_exact(@cell_count - first)
+  @each_from(first, (cell, members) => {
+    invariant values.size == cell - first
+
+    values.push(value_of(members))
+  })
+
+  values
 }
 
 fn Numbering.problem_with(self, members: [Int]) -> Problem {

@@ -42,6 +42,21 @@ pub fn Table.filled<T: Owned + Copy>(shape: Shape, item_count: Size, value: T) -
   Table { numbering, cells: List.filled(numbering.cell_count, value) }
 }
 
+// Makes a table by calling `value_of` once for each cell, in order, with its members in ascending
+// order.
+pub fn Table.filled_by<T: Owned, E>(
+  shape: Shape,
+  item_count: Size,
+  value_of: fn([Int]) -> T fails E,
+) -> Table<T> fails Problem | E {
+  claim if succeeds {
+    result.shape() == shape and result.item_count() == item_count
+  }
+
+  numbering = Numbering.new(shape, item_count)
+  Table { numbering, cells: numbering.values_from(0, value_of) }
+}
+
 // Makes a table from values that are in cell order, such as another table's `cells`.
 pub fn Table.from_cells(shape: Shape, item_count: Size, take cells: List<T>) -> Table<T>
     fails Problem {
@@ -88,4 +103,9 @@ pub fn Table.set(edit self, members: [Int], take value: T) fails Problem {
   }
 
   @cells[@numbering.cell_of(members)] = value
+}
+
+// Visits every cell, in order, with its members in ascending order. It stops if `visit` fails.
+pub fn Table.each<T: Owned, E>(self, visit: fn([Int], T) fails E) fails E {
+  @numbering.each_from(0, (cell, members) => visit(members, @cells[cell]))
 }

@@ -2,7 +2,7 @@
 // package's rules in terms of the calls that a user makes.
 
 import ./numbering { Numbering, sorting_gives_a_group }
-import ./pairtable { Table }
+import ./pairtable { Shape, Table }
 import ./ranking { ranks_differ }
 
 // Every ordering of the same members reaches the same cell.
@@ -58,4 +58,9 @@ pub fn set_then_get(edit table: Table<Int>, members: [Int], value: Int, other: [
   } else if table.numbering.find_cell(other) == table.numbering.find_cell(members) {
     cells_are_not_shared(table.numbering, other, members)
   }
+}
+
+// The claims of a function that takes a closure are only proved if something calls it.
+pub fn filled_by_sums(shape: Shape, item_count: Size) -> Table<Int> {
+  Table.filled_by(shape, item_count, members => members.sum())
 }

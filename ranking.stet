@@ -3,7 +3,7 @@
 // Groups are ordered by their highest member, then by their next highest, and so on. So a rank
 // doesn't depend on how many items there are, and a new item's groups come after all the others.
 
-import ./counting { Step, count_groups, group_count, max_count }
+import ./counting { Step, count_groups, counts_are_binomials, group_count, max_count }
 
 // Whether the members are in ascending order, at least `step` apart, and all below `items`.
 pub spec fn is_group(group: [Int], items: Int, step: Step) -> Bool {
@@ -102,6 +102,47 @@ fn highest_member(cell: Size, items: Size, size: Size, step: Step) -> Size {
   }
 
   low
+}
+
+// Turns a group into the one with the next rank. It raises the lowest member that has room above
+// it, and puts those below that one back at the start.
+pub inline fn advance(edit group: [Int], items: Size, step: Step) {
+  proved require is_group(group, items, step)
+  proved require exact_rank(group, step) + 1 < group_count(items, group.size, step)
+  claim is_group(group, items, step) and exact_rank(group, step) == exact_rank(old group, step) + 1
+
+  var at: Size = 0
+  while at + 1 < group.size and group[at] + step == group[at + 1] {
+    invariant at < group.size and group[at..] == (old group)[at..] and at * step <= group[at]
+    invariant every i in 0..at { group[i] == i * step }
+    invariant exact_rank((old group)[..at], step) + 1 == group_count(group[at] + 1 - step, at, step)
+
+    group[at] = at * step
+    at += 1
+  }
+
+  group[at] += 1
+  proof {
+    lowest_group_is_first(group[..at], step)
+    rank_splits(group, at + 1, step)
+    rank_splits(old group, at + 1, step)
+    prove group[at + 1..] == (old group)[at + 1..]
+    prove exact_rank(group, step) == exact_rank(old group, step) + 1
+    if group[group.size - 1] >= items {
+      counts_grow(items, group[group.size - 1], group.size, step)
+    }
+  }
+}
+
+proof fn lowest_group_is_first(group: [Int], step: Step) {
+  require every i in 0..group.size { group[i] == i * step }
+  decreases group.size
+  claim exact_rank(group, step) == 0
+
+  if group.size > 0 {
+    lowest_group_is_first(group[..group.size - 1], step)
+    counts_are_binomials(group[group.size - 1], group.size, step)
+  }
 }
 
 // What a group's highest members add to its rank, if it has `below` other members.

@@ -1,4 +1,5 @@
 import pairtable { Miscount, Shape, Table, pairs, pairs_with_repeats, triples }
+import ./model { all_groups, small_shapes }
 
 test "a value is read back in any order of its members" {
   var scores = Table.filled(triples, 4, 0)
@@ -41,3 +42,24 @@ test "a table can have items but no cells" {
 }
 
 expect Table.filled(triples, 1 << 40, 0) fails :too_many_cells
+
+test "filling and visiting a table go through the groups in cell order" {
+  shape = each(small_shapes())
+  item_count = each(0..7)
+  groups = all_groups(shape, item_count)
+  labels = Table.filled_by(shape, item_count, members => members.list())
+  expect labels.cells == groups
+
+  var visited = List<(List<Int>, List<Int>)>()
+  labels.each((members, label) => visited.push((members, label)))
+  expect visited == groups.map(group => (group, group))
+}
+
+data Enough {}
+
+test "a visit can stop early" {
+  var seen = List<Int>()
+  numbers = Table<Int>.from_cells(pairs, 3, [5, 6, 7])
+  expect numbers.each((_, n) => if n == 6 { fail Enough {} } else { seen.push(n) }) fails Enough {}
+  expect seen == [5]
+}

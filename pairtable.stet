@@ -3,6 +3,7 @@
 pub module
 
 import ./numbering
+import ./ranking { counts_grow }
 
 pub type GroupSize = numbering.GroupSize
 pub type Shape = numbering.Shape
@@ -108,4 +109,26 @@ pub fn Table.set(edit self, members: [Int], take value: T) fails Problem {
 // Visits every cell, in order, with its members in ascending order. It stops if `visit` fails.
 pub fn Table.each<T: Owned, E>(self, visit: fn([Int], T) fails E) fails E {
   @numbering.each_from(0, (cell, members) => visit(members, @cells[cell]))
+}
+
+// Adds an item, and returns its number, which is the highest. It calls `value_of` once for each new
+// cell, with the members in ascending order, so the new item is the last of them.
+pub fn Table.add_item<T: Owned, E>(edit self, value_of: fn([Int]) -> T fails E) -> ignorable Size
+    fails Problem | E {
+  claim if fails { identical(self, old self) }
+  claim if succeeds {
+    result == (old self).item_count()
+      and @item_count() == result + 1
+      and @shape() == (old self).shape()
+  }
+
+  claim @cells.size >= old @cells.size and identical(@cells[..old @cells.size], old @cells)
+
+  item = @item_count()
+  grown = Numbering.new(@shape(), item + 1)
+  proof counts_grow(item, item + 1, @shape().group_size, @shape().step())
+  added = grown.values_from(@cells.size, value_of)
+  @cells.append(added)
+  @numbering = grown
+  item
 }

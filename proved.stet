@@ -60,6 +60,16 @@ pub fn set_then_get(edit table: Table<Int>, members: [Int], value: Int, other: [
   }
 }
 
+// Adding an item leaves every group with the cell number and the value that it had.
+pub fn add_moves_nothing(edit table: Table<Int>, members: [Int], value: Int) {
+  claim if (old table).numbering.has_cell(members) {
+    table.cell_of(members) == (old table).cell_of(members)
+      and table.get(members) == (old table).get(members)
+  }
+
+  table.add_item(_ => value)
+}
+
 // The claims of a function that takes a closure are only proved if something calls it.
 pub fn filled_by_sums(shape: Shape, item_count: Size) -> Table<Int> {
   Table.filled_by(shape, item_count, members => members.sum())

@@ -1,8 +1,9 @@
 // Converts between the members that a caller names, in any order, and cell numbers.
 
-import ./counting { Step, count_groups, group_count }
+import ./counting { Step, count_groups, counts_are_binomials, group_count }
 import ./ranking {
-  advance, exact_rank, is_group, rank, rank_is_in_range, rank_of_pair, rank_of_triple, unrank,
+  advance, exact_rank, groups_below, insert_member, is_group, rank, rank_is_in_range, rank_of_pair,
+  rank_of_triple, unrank,
 }
 
 // A group's members have to fit in a List.
@@ -137,7 +138,9 @@ pub inline fn Numbering.cell_of(self, members: [Int]) -> Size fails Problem {
   claim succeeds == @has_cell(members)
   claim if succeeds { @find_cell(members) == result }
 
-  @find_cell(members) else fail @problem_with(members)
+  if @find_cell(members) is some(cell) { return cell }
+  @check_items(members, @shape.group_size, @shape.has_repeats)
+  panic("members that pass every check have a cell")
 }
 
 // Returns a cell's members in ascending order, or none if there's no such cell.
@@ -173,6 +176,31 @@ internal inline fn Numbering.each_from<E>(self, first: Size, visit: fn(Int, [Int
   }
 }
 
+// Visits the cells that hold an item, in order, with their members.
+internal inline fn Numbering.each_with<E>(self, item: Size, visit: fn(Int, [Int]) fails E) fails E {
+  require item < @item_count
+
+  if @cell_count == 0 { return }
+
+  // Each of them is the item and a group that's one smaller.
+  size = @shape.group_size
+  step = @shape.step()
+  pool = @item_count - step
+  count = groups_below(pool, size - 1, step)
+  proof counts_are_binomials(pool, max(size - 1, 1), step)
+  proof counts_are_binomials(@item_count, size, step)
+  var others = unrank(0, pool, size - 1, step), group = List.filled(size, 0)
+  for done in 0..count {
+    invariant group.size == size and others.size == size - 1 and is_group(others, pool, step)
+    invariant done == count or exact_rank(others, step) == done
+
+    insert_member(others, item, @item_count, step, edit group)
+    proof rank_is_in_range(group, @item_count, step)
+    visit(rank(group, step), group)
+    if done + 1 < count { advance(edit others, pool, step) }
+  }
+}
+
 // Makes a value for each cell from `first` on.
 internal fn Numbering.values_from<T: Owned, E>(
   self,
@@ -193,16 +221,26 @@ internal fn Numbering.values_from<T: Owned, E>(
   values
 }
 
-fn Numbering.problem_with(self, members: [Int]) -> Problem {
-  if members.size != @shape.group_size {
-    return :wrong_count(Miscount { expected: @shape.group_size, given: members.size })
+internal fn Numbering.check_item(self, item: Int) -> Size fails Problem {
+  claim if 0 <= item < @item_count { succeeds and result == item } else { fails }
+
+  if not 0 <= item < @item_count { fail :no_such_item(item) }
+  item
+}
+
+// Fails unless there are `count` items, which all exist, and differ if they have to.
+internal fn Numbering.check_items(self, items: [Int], count: Size, may_repeat: Bool) fails Problem {
+  claim succeeds
+    == (items.size == count
+      and (every item in items { 0 <= item < @item_count })
+      and (may_repeat or are_distinct(items)))
+
+  if items.size != count {
+    fail :wrong_count(Miscount { expected: count, given: items.size })
   }
 
-  if members.first_where(item => not 0 <= item < @item_count) is some(item) {
-    return :no_such_item(item)
-  }
-
-  :repeated_item(first_repeat(members) else panic("the members have a cell"))
+  for item in items { _ = @check_item(item) }
+  if not may_repeat and first_repeat(items) is some(item) { fail :repeated_item(item) }
 }
 
 fn first_repeat(items: [Int]) -> Int? {

@@ -111,6 +111,37 @@ pub fn Table.each<T: Owned, E>(self, visit: fn([Int], T) fails E) fails E {
   @numbering.each_from(0, (cell, members) => visit(members, @cells[cell]))
 }
 
+// Like `each`, for just the cells that hold an item.
+pub fn Table.each_with<T: Owned, E>(self, item: Int, visit: fn([Int], T) fails E)
+    fails Problem | E {
+  @numbering.each_with(@numbering.check_item(item), (cell, members) => visit(members, @cells[cell]))
+}
+
+// Returns the values that all but one of a group's members have with each item in turn, or none
+// where that would be a repeat and there's no cell. For pairs, `row([2])` is row 2 of the square.
+pub fn Table.row<T: Owned + Copy>(self, others: [Int]) -> List<T?> fails Problem {
+  claim if succeeds {
+    result.size == @item_count()
+      and others.size + 1 == @shape().group_size
+      and every item, value in result { identical(value, @get(others + [item])) }
+  }
+
+  @numbering.check_items(others, @shape().group_size - 1, @shape().has_repeats)
+  var members = others + [0], values = List<T?>()
+  values.reserve_exact(@item_count())
+  for item in 0..@item_count() {
+    invariant members.size == others.size + 1 and members[..others.size] == others
+    invariant values.size == item
+      and every i, value in values { identical(value, @get(others + [i])) }
+
+    members[others.size] = item
+    prove members == others + [item]
+    values.push(@get(members))
+  }
+
+  values
+}
+
 // Adds an item, and returns its number, which is the highest. It calls `value_of` once for each new
 // cell, with the members in ascending order, so the new item is the last of them.
 pub fn Table.add_item<T: Owned, E>(edit self, value_of: fn([Int]) -> T fails E) -> ignorable Size

@@ -51,7 +51,7 @@ pub inline fn rank_of_triple(low: Size, middle: Size, high: Size, step: Step) ->
   rank_of_pair(low, middle, step) + groups_below(high, 3, step)
 }
 
-inline fn groups_below(item: Size, size: Size, step: Step) -> Size {
+pub inline fn groups_below(item: Size, size: Size, step: Step) -> Size {
   proved require group_count(item, size, step) <= max_count
   claim result == group_count(item, size, step)
 
@@ -102,6 +102,32 @@ fn highest_member(cell: Size, items: Size, size: Size, step: Step) -> Size {
   }
 
   low
+}
+
+// Writes the group that's made of an item and some other members. If members can't repeat, the
+// others are numbered as if the item weren't there.
+pub inline fn insert_member(others: [Int], item: Size, items: Size, step: Step, edit group: [Int]) {
+  proved require group.size == others.size + 1 and item < items
+  proved require is_group(others, items - step, step)
+  claim is_group(group, items, step) and group.has(item)
+
+  lower = others.find_where(other => other >= item) else others.size
+  for at in 0..group.size {
+    invariant every i in 0..at {
+      group[i]
+        == if i < lower { others[i] } else if i == lower { item } else { others[i - 1] + step }
+    }
+
+    group[at] = if at < lower {
+      others[at]
+    } else if at == lower {
+      item
+    } else {
+      others[at - 1] + step
+    }
+  }
+
+  prove group[lower] == item
 }
 
 // Turns a group into the one with the next rank. It raises the lowest member that has room above

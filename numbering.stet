@@ -3,7 +3,7 @@
 import ./counting { Step, count_groups, counts_are_binomials, group_count }
 import ./ranking {
   advance, exact_rank, groups_below, insert_member, is_group, rank, rank_is_in_range, rank_of_pair,
-  rank_of_triple, unrank,
+  rank_of_triple, ranks_differ, unrank,
 }
 
 // A group's members have to fit in a List.
@@ -262,4 +262,13 @@ internal proof fn sorting_gives_a_group(numbering: Numbering, members: [Int]) {
   require members.size == numbering.shape.group_size
   claim numbering.has_cell(members)
     == is_group(members.sorted(), numbering.item_count, numbering.shape.step())
+}
+
+internal proof fn members_of_is_the_group(numbering: Numbering, group: [Int], cell: Int) {
+  require numbering.is_group_of(group, cell), 0 <= cell < numbering.cell_count
+  claim numbering.members_of(cell) is some(members) and members == group
+
+  if numbering.members_of(cell) is some(members) {
+    ranks_differ(members, group, numbering.item_count, numbering.shape.step())
+  }
 }

@@ -2,7 +2,7 @@
 
 pub module
 
-import ./numbering
+import ./numbering { are_distinct, members_of_is_the_group }
 import ./ranking { counts_grow }
 
 pub type GroupSize = numbering.GroupSize
@@ -162,4 +162,63 @@ pub fn Table.add_item<T: Owned, E>(edit self, value_of: fn([Int]) -> T fails E) 
   @cells.append(added)
   @numbering = grown
   item
+}
+
+// Returns a table of just these items. Its item i is this table's `items[i]`.
+pub fn Table.subset<T: Owned + Copy>(self, items: [Int]) -> Table<T> fails Problem {
+  claim succeeds == (are_distinct(items) and every item in items { 0 <= item < @item_count() })
+  claim if succeeds { result.is_subset_of(self, items) }
+
+  @numbering.check_items(items, items.size, may_repeat: false)
+  proof {
+    pigeonhole_in_range(items, item => item, 0, @item_count())
+    counts_grow(items.size, @item_count(), @shape().group_size, @shape().step())
+  }
+
+  chosen = Numbering.new(@shape(), items.size)
+  var cells = List<T>(), originals = List<Int>()
+  cells.reserve_exact(chosen.cell_count)
+  chosen.each_from(0, (cell, members) => {
+    invariant cells.size == cell
+    invariant every done in 0..cell {
+      chosen.members_of(done) is some(group)
+        and identical(some(cells[done]), @get(group.map(member => items[member])))
+    }
+
+    originals.clear()
+    for at, member in members {
+      invariant originals == members[..at].map(each => items[each])
+
+      originals.push(items[member])
+    }
+
+    proof members_of_is_the_group(chosen, members, cell)
+    cells.push(@get(originals) else panic("chosen items have a cell"))
+  })
+
+  Table { numbering: chosen, cells }
+}
+
+// Renumbers the items, so that item i is the one that was `order[i]`. The order has to name each
+// item once. It makes a new list of cells, so for a moment there are two.
+pub fn Table.reorder<T: Owned + Copy>(edit self, order: [Int]) fails Problem {
+  claim succeeds
+    == (order.size == (old self).item_count()
+      and are_distinct(order)
+      and every item in order { 0 <= item < order.size })
+  claim if succeeds { @is_subset_of(old self, order) } else { identical(self, old self) }
+
+  if order.size != @item_count() {
+    fail :wrong_count(Miscount { expected: @item_count(), given: order.size })
+  }
+
+  self = @subset(order)
+}
+
+// Whether each cell has the value that the whole table has for the items that it stands for.
+pub spec fn Table.is_subset_of(self, whole: Table<T>, items: [Int]) -> Bool {
+  @shape() == whole.shape() and @item_count() == items.size and every cell, value in @cells {
+    @numbering.members_of(cell) is some(group)
+      and identical(some(value), whole.get(group.map(member => items[member])))
+  }
 }

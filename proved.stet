@@ -70,6 +70,27 @@ pub fn add_moves_nothing(edit table: Table<Int>, members: [Int], value: Int) {
   table.add_item(_ => value)
 }
 
+// In a subset or a new order, any members have the value of the items that they stand for.
+pub proof fn subsets_keep_values(
+  part: Table<Int>,
+  whole: Table<Int>,
+  items: [Int],
+  members: [Int],
+) {
+  require part.is_subset_of(whole, items), part.numbering.has_cell(members)
+  claim part.get(members) == whole.get(members.map(member => items[member]))
+
+  if part.numbering.find_cell(members) is some(cell) {
+    members_come_back(part.numbering, members, cell)
+    permutation_map(members.sorted(), members, member => items[member])
+    order_is_ignored(
+      whole.numbering,
+      members.sorted().map(member => items[member]),
+      members.map(member => items[member]),
+    )
+  }
+}
+
 // The claims of a function that takes a closure are only proved if something calls it.
 pub fn filled_by_sums(shape: Shape, item_count: Size) -> Table<Int> {
   Table.filled_by(shape, item_count, members => members.sum())

@@ -215,6 +215,73 @@ pub fn Table.reorder<T: Owned + Copy>(edit self, order: [Int]) fails Problem {
   self = @subset(order)
 }
 
+// Gives each of two items the other's number. It only touches the cells that hold them.
+pub fn Table.swap_items(edit self, a: Int, b: Int) fails Problem {
+  claim succeeds == (0 <= a < @item_count() and 0 <= b < @item_count())
+  claim if succeeds { @numbering == old @numbering } else { identical(self, old self) }
+
+  @numbering.check_items([a, b], 2, may_repeat: true)
+  var mirror = List<Int>()
+  @numbering.each_with(a, (cell, members) => {
+    // Of a group and its mirror image, only one passes this test, so they aren't swapped back.
+    if members.count(member => member == a) > members.count(member => member == b) {
+      mirror.clear()
+      for member in members {
+        mirror.push(if member == a { b } else if member == b { a } else { member })
+      }
+
+      @cells.swap(cell, @numbering.find_cell(mirror) else panic("a mirror image has a cell"))
+    }
+  })
+}
+
+// How to fill the gap that an item leaves in the numbers.
+// - `shift_down` keeps the items in order, as a List's `remove` does. It moves all the later cells.
+// - `move_last` gives the last item its number, as `swap_remove` does. It moves one item's cells.
+pub type Gap = shift_down | move_last
+
+// Removes an item and every cell that holds it.
+pub fn Table.remove_item(edit self, item: Int, gap: Gap = :shift_down) fails Problem {
+  claim succeeds == (0 <= item < (old self).item_count())
+  claim if succeeds {
+    @shape() == (old self).shape() and @item_count() == (old self).item_count() - 1
+  } else {
+    identical(self, old self)
+  }
+
+  removed = @numbering.check_item(item)
+  last = @item_count() - 1
+  proof counts_grow(last, @item_count(), @shape().group_size, @shape().step())
+  shrunk = Numbering.new(@shape(), last)
+  match gap {
+    :shift_down => move_to_end(edit @cells, @numbering, removed)
+    :move_last => @swap_items(removed, last)
+  }
+
+  @cells.truncate(shrunk.cell_count)
+  @numbering = shrunk
+}
+
+// Moves the cells that hold an item to the end. The others keep their order, which is the one that
+// they have once the later items are renumbered.
+fn move_to_end<T: Owned>(edit cells: [T], layout: Numbering, item: Size) {
+  var passed = 0, next = 0
+  layout.each_with(item, (cell, _) => {
+    move_down(edit cells, next, cell, passed)
+    passed += 1
+    next = cell + 1
+  })
+
+  move_down(edit cells, next, cells.size, passed)
+}
+
+fn move_down<T: Owned>(edit cells: [T], start: Int, end: Int, distance: Int) {
+  require 0 <= distance <= start and end <= cells.size
+
+  if distance == 0 { return }
+  for cell in start..end { cells.swap(cell - distance, cell) }
+}
+
 // Whether each cell has the value that the whole table has for the items that it stands for.
 pub spec fn Table.is_subset_of(self, whole: Table<T>, items: [Int]) -> Bool {
   @shape() == whole.shape() and @item_count() == items.size and every cell, value in @cells {

@@ -262,6 +262,72 @@ pub fn Table.remove_item(edit self, item: Int, gap: Gap = :shift_down) fails Pro
   @numbering = shrunk
 }
 
+// Makes two items into one, which takes the place of `kept`, and then removes `dropped`. It returns
+// the merged item's number, which the removal may have changed.
+//
+// `rule(others, values)` is called once for each of the merged item's cells. `others` is the cell's
+// other members, in ascending order and by their numbers before the merge. `values` is what they
+// had with `kept`, and then with `dropped`. A cell that repeats the merged item has a value for
+// each mix of the two, so the diagonal of pairs gets (kept, kept), (kept, dropped) and
+// (dropped, dropped). Without repeats, a cell that held both items is just removed.
+pub fn Table.merge_items<T: Owned + Copy, E>(
+  edit self,
+  kept: Int,
+  dropped: Int,
+  rule: fn([Int], [T]) -> T fails E,
+  gap: Gap = :shift_down,
+) -> ignorable Size fails Problem | E {
+  claim if succeeds {
+    @shape() == (old self).shape()
+      and @item_count() == (old self).item_count() - 1
+      and result < @item_count()
+  } else {
+    identical(self, old self)
+  }
+
+  @numbering.check_items([kept, dropped], 2, may_repeat: false)
+
+  // Nothing is written until every value is known, since the rule may fail.
+  merged = @merged_cells(kept, dropped, rule)
+  for (cell, value) in take merged { @cells[cell] = value }
+  @remove_item(dropped, gap)
+  match gap {
+    :shift_down => if kept > dropped { kept - 1 } else { kept }
+    :move_last => if kept == @item_count() { dropped } else { kept }
+  }
+}
+
+// Returns the number and the new value of each cell that holds `kept` and not `dropped`.
+fn Table.merged_cells<T: Owned + Copy, E>(
+  self,
+  kept: Size,
+  dropped: Size,
+  rule: fn([Int], [T]) -> T fails E,
+) -> List<(Int, T)> fails E {
+  var merged = List<(Int, T)>(), others = List<Int>(), mix = List<Int>(), values = List<T>()
+  @numbering.each_with(kept, (cell, members) => {
+    if members.has(dropped) { return }
+
+    others.clear()
+    mix.clear()
+    mix.extend(members)
+    values.clear()
+    values.push(@cells[cell])
+    for at, member in members {
+      if member == kept {
+        mix[at] = dropped
+        values.push(@get(mix) else panic("each mix of the two items has a cell"))
+      } else {
+        others.push(member)
+      }
+    }
+
+    merged.push((cell, rule(others, values)))
+  })
+
+  merged
+}
+
 // Moves the cells that hold an item to the end. The others keep their order, which is the one that
 // they have once the later items are renumbered.
 fn move_to_end<T: Owned>(edit cells: [T], layout: Numbering, item: Size) {

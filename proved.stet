@@ -2,7 +2,7 @@
 // package's rules in terms of the calls that a user makes.
 
 import ./numbering { Numbering, sorting_gives_a_group }
-import ./pairtable { Shape, Table }
+import ./pairtable { Gap, Shape, Table }
 import ./ranking { ranks_differ }
 
 // Every ordering of the same members reaches the same cell.
@@ -94,4 +94,10 @@ pub proof fn subsets_keep_values(
 // The claims of a function that takes a closure are only proved if something calls it.
 pub fn filled_by_sums(shape: Shape, item_count: Size) -> Table<Int> {
   Table.filled_by(shape, item_count, members => members.sum())
+}
+
+pub data Refused {}
+
+pub fn merge_or_refuse(edit table: Table<Int>, kept: Int, dropped: Int, gap: Gap) {
+  table.merge_items(kept, dropped, (_, values) => values.min() else fail Refused {}, gap)
 }

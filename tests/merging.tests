@@ -1,0 +1,64 @@
+import pairtable { Gap, Table, pairs, pairs_with_repeats }
+import ./model { all_groups, labeled, small_shapes }
+
+test "merging two clusters keeps the nearer distance to each other one" {
+  var distances = Table<Int>.from_cells(pairs, 4, [10, 20, 21, 35, 31, 32])
+  expect distances.merge_items(1, 0, (_, values) => min(values[0], values[1])) == 0
+  expect distances.item_count() == 3 and distances.cells == [20, 31, 32]
+}
+
+test "merging covariances gives those of the two variables' sum" {
+  var covariances = Table<Int>.from_cells(pairs_with_repeats, 3, [4, 1, 9, 2, 3, 16])
+  covariances.merge_items(0, 1, (_, values) => match values {
+    [a, both, b] => a + 2 * both + b
+    else => values.sum()
+  })
+
+  expect covariances.cells == [15, 5, 16]
+}
+
+test "the rule gets every old cell that a new one stands for, and no other cell changes" {
+  shape = each(small_shapes())
+  item_count = each(2..6)
+  gap = each(Gap.all)
+  for kept in 0..item_count {
+    for dropped in List.filled_by(item_count, i => i).filter(i => i != kept) {
+      var items = List.filled_by(item_count, i => i)
+      if gap is :shift_down { items.remove(dropped) } else { items.swap_remove(dropped) }
+
+      // This rule writes down all that it's given.
+      var labels = labeled(shape, item_count), calls = 0
+      merged = labels.merge_items(kept, dropped, (others, values) => {
+        calls += 1
+        others + [-1] + values.flatten()
+      }, gap)
+
+      groups = all_groups(shape, items.size).map(group => group.map(i => items[i]).sorted())
+      expect items[merged] == kept and labels.item_count() == items.size
+      expect calls == groups.count(group => group.has(kept))
+      expect labels.cells == groups.map(group => {
+        if not group.has(kept) { return group }
+        sources = all_groups(shape, item_count)
+          .filter(source => source.map(i => if i == dropped { kept } else { i }).sorted() == group)
+          .sorted_by(source => source.count(i => i == dropped))
+        group.filter(i => i != kept) + [-1] + sources.flatten()
+      })
+    }
+  }
+}
+
+data TooFar {}
+
+test "a merge that's refused, or whose rule fails, changes nothing" {
+  var labels = labeled(pairs, 4)
+  expect labels.merge_items(1, 1, (_, _) => []) fails :repeated_item(1)
+  expect labels.merge_items(4, 1, (_, _) => []) fails :no_such_item(4)
+  expect labels.merge_items(1, -1, (_, _) => []) fails :no_such_item(-1)
+  expect labels.merge_items(0, 1, (others, _) => if others == [3] {
+    fail TooFar {}
+  } else {
+    []
+  }) fails TooFar {}
+
+  expect labels == labeled(pairs, 4)
+}

@@ -80,7 +80,7 @@ fn binomial(a: Size, b: Size) -> Size? {
   product
 }
 
-proof fn small_counts(items: Int, step: Step) {
+pub proof fn small_counts(items: Int, step: Step) {
   require items >= 0
   decreases items
   claim group_count(items, 1, step) == items

@@ -2,6 +2,9 @@
 
 pub module
 
+part square
+
+import ./counting { group_count, small_counts }
 import ./numbering { are_distinct, members_of_is_the_group }
 import ./ranking { counts_grow }
 

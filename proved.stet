@@ -2,7 +2,7 @@
 // package's rules in terms of the calls that a user makes.
 
 import ./numbering { Numbering, sorting_gives_a_group }
-import ./pairtable { Gap, Shape, Table }
+import ./pairtable { Diagonal, Gap, Shape, Table }
 import ./ranking { ranks_differ }
 
 // Every ordering of the same members reaches the same cell.
@@ -89,6 +89,19 @@ pub proof fn subsets_keep_values(
       members.map(member => items[member]),
     )
   }
+}
+
+// An imported table gives back the square's values, from both sides of the diagonal.
+pub fn import_then_get(rows: [List<Int>], diagonal: Diagonal, row: Size, column: Size) -> Int? {
+  require row < rows.size, column < rows.size
+  claim if succeeds {
+    result
+      == if row == column and diagonal is :drop_diagonal { none } else { some(rows[row][column]) }
+  }
+
+  imported = Table.from_square(rows, diagonal)
+  proof order_is_ignored(imported.numbering, [row, column], [column, row])
+  imported.get([row, column])
 }
 
 // The claims of a function that takes a closure are only proved if something calls it.

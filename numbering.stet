@@ -209,12 +209,25 @@ internal fn Numbering.values_from<T: Owned, E>(
 ) -> List<T> fails E {
   require first <= @cell_count
   claim if succeeds { result.size == @cell_count - first }
+  claim if succeeds {
+    every cell in first..@cell_count {
+      @members_of(cell) is some(group)
+        and value_of(group) returns value
+        and identical(result[cell - first], value)
+    }
+  }
 
   var values = List<T>()
   values.reserve_exact(@cell_count - first)
   @each_from(first, (cell, members) => {
     invariant values.size == cell - first
+    invariant every done in first..cell {
+      @members_of(done) is some(group)
+        and value_of(group) returns value
+        and identical(values[done - first], value)
+    }
 
+    proof members_of_is_the_group(self, members, cell)
     values.push(value_of(members))
   })
 

@@ -123,9 +123,12 @@ pub fn Table.each_with<T: Owned, E>(self, item: Int, visit: fn([Int], T) fails E
 // Returns the values that all but one of a group's members have with each item in turn, or none
 // where that would be a repeat and there's no cell. For pairs, `row([2])` is row 2 of the square.
 pub fn Table.row<T: Owned + Copy>(self, others: [Int]) -> List<T?> fails Problem {
+  claim succeeds
+    == (others.size + 1 == @shape().group_size
+      and (every item in others { 0 <= item < @item_count() })
+      and (@shape().has_repeats or are_distinct(others)))
   claim if succeeds {
     result.size == @item_count()
-      and others.size + 1 == @shape().group_size
       and every item, value in result { identical(value, @get(others + [item])) }
   }
 
@@ -157,6 +160,11 @@ pub fn Table.add_item<T: Owned, E>(edit self, value_of: fn([Int]) -> T fails E) 
   }
 
   claim @cells.size >= old @cells.size and identical(@cells[..old @cells.size], old @cells)
+  claim every cell in (old @cells.size)..@cells.size {
+    @members_of(cell) is some(group)
+      and value_of(group) returns value
+      and identical(@cells[cell], value)
+  }
 
   item = @item_count()
   grown = Numbering.new(@shape(), item + 1)

@@ -5,6 +5,9 @@ import ./numbering { Numbering, sorting_gives_a_group }
 import ./pairtable { Diagonal, Gap, Shape, Table }
 import ./ranking { ranks_differ }
 
+// What the closures below fail with, so that the proofs cover a callback that fails.
+pub data Refused {}
+
 // Every ordering of the same members reaches the same cell.
 pub proof fn order_is_ignored(numbering: Numbering, a: [Int], b: [Int]) {
   require is_permutation(a, b)
@@ -61,13 +64,14 @@ pub fn set_then_get(edit table: Table<Int>, members: [Int], value: Int, other: [
 }
 
 // Adding an item leaves every group with the cell number and the value that it had.
-pub fn add_moves_nothing(edit table: Table<Int>, members: [Int], value: Int) {
+pub fn add_moves_nothing(edit table: Table<Int>, members: [Int]) {
+  claim if succeeds { table.item_count() == (old table).item_count() + 1 }
   claim if (old table).numbering.has_cell(members) {
     table.cell_of(members) == (old table).cell_of(members)
       and table.get(members) == (old table).get(members)
   }
 
-  table.add_item(_ => value)
+  table.add_item(group => group.first_where(member => member > 2) else fail Refused {})
 }
 
 // In a subset or a new order, any members have the value of the items that they stand for.
@@ -104,12 +108,14 @@ pub fn import_then_get(rows: [List<Int>], diagonal: Diagonal, row: Size, column:
   imported.get([row, column])
 }
 
-// The claims of a function that takes a closure are only proved if something calls it.
-pub fn filled_by_sums(shape: Shape, item_count: Size) -> Table<Int> {
-  Table.filled_by(shape, item_count, members => members.sum())
-}
+// These calls give the generic functions a type and a closure to be proved for.
 
-pub data Refused {}
+pub fn read_row(table: Table<Int>, others: [Int]) -> List<Int?> { table.row(others) }
+pub fn put_in_order(edit table: Table<Int>, order: [Int]) { table.reorder(order) }
+
+pub fn fill_or_refuse(shape: Shape, item_count: Size) -> Table<Int> {
+  Table.filled_by(shape, item_count, group => group.first() else fail Refused {})
+}
 
 pub fn merge_or_refuse(edit table: Table<Int>, kept: Int, dropped: Int, gap: Gap) {
   table.merge_items(kept, dropped, (_, values) => values.min() else fail Refused {}, gap)

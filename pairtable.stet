@@ -6,7 +6,7 @@ part square
 
 import ./counting { group_count, small_counts }
 import ./numbering { are_distinct, members_of_is_the_group }
-import ./ranking { counts_grow }
+import ./ranking { counts_grow, ranks_differ }
 
 pub type GroupSize = numbering.GroupSize
 pub type Shape = numbering.Shape

@@ -120,3 +120,9 @@ pub fn fill_or_refuse(shape: Shape, item_count: Size) -> Table<Int> {
 pub fn merge_or_refuse(edit table: Table<Int>, kept: Int, dropped: Int, gap: Gap) {
   table.merge_items(kept, dropped, (_, values) => values.min() else fail Refused {}, gap)
 }
+
+pub fn reconcile_or_refuse(rows: [List<Int>], diagonal: Diagonal) -> Table<Int> {
+  Table.from_square_reconciled(rows, diagonal, (_, above, below) => {
+    above.checked_sub(below) else fail Refused {}
+  })
+}

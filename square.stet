@@ -57,10 +57,32 @@ pub fn Table.from_square_reconciled<T: Owned + Copy + Equal, E>(
   diagonal: Diagonal,
   reconcile: fn(Mismatch, T, T) -> T fails E,
 ) -> Table<T> fails NotSquare | E {
+  claim if succeeds { is_square(rows) and result.item_count() == rows.size }
+  claim if succeeds { result.is_reconciled_before(rows, rows.size, 0, reconcile) }
+
   check_square(rows)
   var imported = lower_triangle(rows, diagonal)
+  spec layout = imported.numbering
   for row in 0..rows.size {
+    invariant imported.numbering == layout
+      and imported.is_reconciled_before(rows, row, 0, reconcile)
+
     for column in row + 1..rows.size {
+      invariant imported.numbering == layout
+        and imported.is_reconciled_before(rows, row, column, reconcile)
+
+      prove every i in 0..rows.size {
+        every j in i..rows.size {
+          if layout.find_cell([j, i]) == layout.find_cell([row, column]) {
+            i == row and j == column
+          }
+        }
+      } by {
+        if layout.find_cell([j, i]) == layout.find_cell([row, column]) {
+          ranks_differ([i, j], [row, column], rows.size, layout.shape.step())
+        }
+      }
+
       above = rows[row][column]
       below = rows[column][row]
       if above == below { continue }
@@ -137,4 +159,25 @@ pub spec fn Table.is_lower_triangle_of(self, rows: [List<T>], diagonal: Diagonal
         identical(@get([row, column]), some(rows[row][column]))
       }
     }
+}
+
+// Whether each mismatch that's read before this place is reconciled, and every other cell has the
+// square's value.
+pub spec fn Table.is_reconciled_before<T: Owned + Equal, E>(
+  self,
+  rows: [List<T>],
+  row: Int,
+  column: Int,
+  reconcile: fn(Mismatch, T, T) -> T fails E,
+) -> Bool {
+  is_square(rows) and every i in 0..rows.size {
+    every j in i + @shape().step()..rows.size {
+      if i < j and rows[i][j] != rows[j][i] and (i < row or (i == row and j < column)) {
+        reconcile(Mismatch { row: i, column: j }, rows[i][j], rows[j][i]) returns value
+          and identical(@get([j, i]), some(value))
+      } else {
+        identical(@get([j, i]), some(rows[j][i]))
+      }
+    }
+  }
 }

@@ -85,13 +85,18 @@ pub proof fn subsets_keep_values(
   claim part.get(members) == whole.get(members.map(member => items[member]))
 
   if part.numbering.find_cell(members) is some(cell) {
+    sorted_items = members.sorted().map(member => items[member])
+    named_items = members.map(member => items[member])
     members_come_back(part.numbering, members, cell)
-    permutation_map(members.sorted(), members, member => items[member])
-    order_is_ignored(
-      whole.numbering,
-      members.sorted().map(member => items[member]),
-      members.map(member => items[member]),
-    )
+
+    // Without these steps, the proof takes a long search.
+    prove part.get(members) == some(part.cells[cell])
+    prove whole.get(sorted_items) == some(part.cells[cell])
+    prove is_permutation(sorted_items, named_items) by {
+      permutation_map(members.sorted(), members, member => items[member])
+    }
+
+    order_is_ignored(whole.numbering, sorted_items, named_items)
   }
 }
 

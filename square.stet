@@ -58,6 +58,7 @@ pub fn Table.from_square_reconciled<T: Owned + Copy + Equal, E>(
   reconcile: fn(Mismatch, T, T) -> T fails E,
 ) -> Table<T> fails NotSquare | E {
   claim if succeeds { is_square(rows) and result.item_count() == rows.size }
+  claim if succeeds { result.shape().has_repeats == (diagonal is :keep_diagonal) }
   claim if succeeds { result.is_reconciled_before(rows, rows.size, 0, reconcile) }
 
   check_square(rows)

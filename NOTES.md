@@ -13,3 +13,10 @@
 4. After I remove, reorder, extract or merge items, each value still belongs to the same items, unless my merge rule replaced it.
 5. A square that isn't symmetric is refused at its first mismatched pair, unless I say how to reconcile it.
 6. A change that's refused, or whose callback fails, leaves my table as it was.
+
+## Other rules
+- Cells are ordered by their highest member, then by their next highest, and so on. For pairs, that's the rows of the lower triangle. Callers may have saved `cells`, so this order mustn't change.
+- A group may have just one member. A table with too few items for any group has no cells.
+- A subset can't name an item twice, even if members may repeat, and an item can't be merged with itself.
+- An import checks the size of every row before it compares any values, and never compares the diagonal.
+- `reconcile` is called only for pairs that differ, row by row.

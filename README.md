@@ -1,2 +1,67 @@
 # pairtable
-A Stet package that stores one value for each unordered pair, triple or larger group of items.
+A Stet package that stores one value for each unordered pair, triple or larger group of items, such as distances, correlations or compatibility scores. The values are packed in one list, so pairs take half the room of a square. Items are numbered from 0, and you can add, remove, reorder and merge them.
+
+Add it to a project with `stet add DIR local/pairtable`, where DIR is this folder.
+
+```stet
+import local/pairtable { Table }
+
+fn main() {
+  rows: List<List<Int>> = [[0, 5, 9], [5, 0, 7], [9, 7, 0]]
+  var distances = Table.from_square(rows, :drop_diagonal)
+  Console.print("{distances.cells}")  // [5, 9, 7]
+
+  // The callback gets each new pair, with the new item last.
+  to_new_item = [4, 6, 8]
+  distances.add_item(pair => to_new_item[pair[0]])
+  distances.set([3, 1], 2)
+  Console.print("{distances.row([1])}")  // [some(5), none, some(7), some(2)]
+
+  // Items 1 and 3 become one, which is as near to each other item as the nearer of them was.
+  distances.merge_items(1, 3, (_, values) => values.min() else panic("there's always a value"))
+  distances.each((pair, distance) => Console.print("{pair} {distance}"))
+  // [0, 1] 4
+  // [0, 2] 9
+  // [1, 2] 7
+}
+```
+demo/main.stet is a longer example, which clusters some cities.
+
+## Calls
+A table's shape is `pairs`, `triples`, `pairs_with_repeats`, `triples_with_repeats`, or any `Shape { group_size, has_repeats }`. With repeats, `[2, 2]` has a cell too. Members can be given in any order, and always come back in ascending order.
+
+| Call | What it does |
+|-|-|
+| `Table<T>.new(shape)` | Makes a table with no items. |
+| `Table.filled(shape, item_count, value)`, `filled_by(…, value_of)`, `from_cells(…, cells)` | Makes one from a value, a function of the members, or a list in cell order. |
+| `Table.from_square(rows, diagonal)` | Imports a square, or fails with `NotSquare` or the first `Mismatch`. `diagonal` is `:keep_diagonal` or `:drop_diagonal`. |
+| `Table.from_square_reconciled(rows, diagonal, reconcile)` | Stores `reconcile(mismatch, above, below)` for each pair that differs. |
+| `get(members)`, `get_cell(number)` | Returns the value, which you can change in place, or none if there's no such cell. |
+| `set(members, value)` | Replaces a value. |
+| `cell_of(members)`, `members_of(number)` | Converts between members and cell numbers. |
+| `cells`, `item_count()`, `shape()` | The values in cell order, the number of items, and the shape. |
+| `row(others)` | Lists the value that `others` have with each item: `row([2])` for pairs, or `row([2, 5])` for triples. |
+| `each(visit)`, `each_with(item, visit)` | Visits every cell, or those that hold an item. |
+| `add_item(value_of)` | Adds an item, and returns its number. |
+| `remove_item(item, gap)` | Removes an item and its cells. |
+| `merge_items(kept, dropped, rule, gap)` | Makes two items into one, and returns its number. |
+| `subset(items)`, `reorder(order)` | Makes item i the one that was `items[i]`, in a new table or in this one. Both copy the cells. |
+| `swap_items(a, b)` | Gives two items each other's numbers, in place. |
+| `Numbering.new(shape, item_count)` | Has `cell_count`, `cell_of`, `find_cell` and `members_of` without any storage, for up to 2^56 cells. |
+
+- **Failures.** A call fails with a `Problem` if it's given an unknown item, a repeat that isn't allowed or a list of the wrong size. Any callback may fail too. Either way, the table is left as it was.
+- **Merging.** `rule(others, values)` is called for each of the merged item's cells. `others` is the cell's other members, by their old numbers, and `values` is what they had with `kept` and with `dropped`. A cell that repeats the merged item gets more: the diagonal of pairs gets (kept, kept), (kept, dropped) and (dropped, dropped).
+- **The gap.** By default (`:shift_down`) later items move down by one, as with a List's `remove`, which can move every cell. `:move_last` gives the last item the free number, as `swap_remove` does, and only touches those two items' cells.
+- **Speed.** For 10,000 items, which is 50 million pairs, filling or importing took about 0.3 s, a removal 0.05 s, reordering 2 s, and merging them all into one with `:move_last` 3 s.
+
+## What's proved
+These hold for every group size, with or without repeats. They're proved for tables of Int, and those with a callback for the sample ones in proved.stet.
+- Every ordering of the same members reaches the same cell, and no other members do.
+- Cell numbers have no gaps, and each converts back to its members. `find_cell` and `members_of` never panic.
+- A value that's set is read back, and no other value changes. A row has the values that `get` returns.
+- Adding an item leaves every cell's number and value as they were. New cells get the callback's values.
+- A subset or a new order gives each group the value that its items had.
+- A symmetric square is imported with all its values, apart from a diagonal that you drop. Any other fails at its first mismatch, reading row by row. If you reconcile it, the mismatched cells get your values and the rest get the square's.
+- A change that fails leaves the table as it was.
+
+The values that are left by `remove_item`, `swap_items` and `merge_items` are only tested, as are the cells that `each` and `each_with` visit, which `Problem` a refusal gives, and that a call with a callback accepts all valid input. The tests compare them with a plain model, on small tables with groups of up to four and on generated histories, and check tables of millions of cells. Other indexes and sums are checked at run time, and a table that doesn't fit in memory ends the program.

@@ -93,7 +93,6 @@ inline fn Numbering.find_pair(self, a: Int, b: Int) -> Size? {
   high = max(a, b)
   if low < 0 or high >= @item_count or high - low < step { return none }
 
-  prove [a, b].sorted() == [low, high]
   proof rank_is_in_range([low, high], @item_count, step)
   rank_of_pair(low, high, step)
 }
@@ -107,7 +106,6 @@ inline fn Numbering.find_triple(self, a: Int, b: Int, c: Int) -> Size? {
   high = max(max(a, b), c)
   if low < 0 or high >= @item_count or middle - low < step or high - middle < step { return none }
 
-  prove [a, b, c].sorted() == [low, middle, high]
   proof rank_is_in_range([low, middle, high], @item_count, step)
   rank_of_triple(low, middle, high, step)
 }
@@ -121,11 +119,8 @@ fn Numbering.find_group(self, members: [Int]) -> Size? {
 
   step = @shape.step()
   group = members.sorted()
-  proof sorting_gives_a_group(self, members)
   if group[0] < 0 or group[group.size - 1] >= @item_count { return none }
   for at in 1..group.size {
-    invariant is_group(group[..at], @item_count, step)
-
     if group[at] - group[at - 1] < step { return none }
   }
 
@@ -187,11 +182,9 @@ internal inline fn Numbering.each_with<E>(self, item: Size, visit: fn(Int, [Int]
   step = @shape.step()
   pool = @item_count - step
   count = groups_below(pool, size - 1, step)
-  proof counts_are_binomials(pool, max(size - 1, 1), step)
   proof counts_are_binomials(@item_count, size, step)
   var others = unrank(0, pool, size - 1, step), group = List.filled(size, 0)
   for done in 0..count {
-    invariant group.size == size and others.size == size - 1 and is_group(others, pool, step)
     invariant done == count or exact_rank(others, step) == done
 
     insert_member(others, item, @item_count, step, edit group)
@@ -262,19 +255,12 @@ fn first_repeat(items: [Int]) -> Int? {
   var seen = Set<Int>()
   for at, item in items {
     invariant every other: Int { seen.has(other) == items[..at].has(other) }
-    invariant are_distinct(items[..at])
 
     if seen.has(item) { return item }
     seen.add(item)
   }
 
   none
-}
-
-internal proof fn sorting_gives_a_group(numbering: Numbering, members: [Int]) {
-  require members.size == numbering.shape.group_size
-  claim numbering.has_cell(members)
-    == is_group(members.sorted(), numbering.item_count, numbering.shape.step())
 }
 
 internal proof fn members_of_is_the_group(numbering: Numbering, group: [Int], cell: Int) {

@@ -262,7 +262,6 @@ pub fn Table.remove_item(edit self, item: Int, gap: Gap = :shift_down) fails Pro
 
   removed = @numbering.check_item(item)
   last = @item_count() - 1
-  proof counts_grow(last, @item_count(), @shape().group_size, @shape().step())
   shrunk = Numbering.new(@shape(), last)
   match gap {
     :shift_down => move_to_end(edit @cells, @numbering, removed)

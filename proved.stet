@@ -1,7 +1,7 @@
 // This file is only here for its proofs, and the package's users can't import it. It states the
 // package's rules in terms of the calls that a user makes.
 
-import ./numbering { Numbering, sorting_gives_a_group }
+import ./numbering { Numbering }
 import ./pairtable { Diagonal, Gap, Shape, Table }
 import ./ranking { ranks_differ }
 
@@ -21,8 +21,6 @@ pub proof fn cells_are_not_shared(numbering: Numbering, a: [Int], b: [Int]) {
   require numbering.find_cell(a) is some(cell) and numbering.find_cell(b) == cell
   claim is_permutation(a, b)
 
-  sorting_gives_a_group(numbering, a)
-  sorting_gives_a_group(numbering, b)
   ranks_differ(a.sorted(), b.sorted(), numbering.item_count, numbering.shape.step())
 }
 
@@ -30,11 +28,6 @@ pub proof fn cells_are_not_shared(numbering: Numbering, a: [Int], b: [Int]) {
 pub proof fn cells_have_no_gaps(numbering: Numbering, cell: Int) {
   require 0 <= cell < numbering.cell_count
   claim numbering.members_of(cell) is some(members) and numbering.find_cell(members) == cell
-
-  if numbering.members_of(cell) is some(members) {
-    prove members.sorted() == members
-    sorting_gives_a_group(numbering, members)
-  }
 }
 
 // A cell's number converts back to the members that reached it.
@@ -42,7 +35,6 @@ pub proof fn members_come_back(numbering: Numbering, members: [Int], cell: Size)
   require numbering.find_cell(members) == cell
   claim numbering.members_of(cell) is some(group) and group == members.sorted()
 
-  sorting_gives_a_group(numbering, members)
   if numbering.members_of(cell) is some(group) {
     ranks_differ(group, members.sorted(), numbering.item_count, numbering.shape.step())
   }
@@ -56,9 +48,7 @@ pub fn set_then_get(edit table: Table<Int>, members: [Int], value: Int, other: [
   }
 
   table.set(members, value)
-  proof if is_permutation(other, members) {
-    order_is_ignored(table.numbering, other, members)
-  } else if table.numbering.find_cell(other) == table.numbering.find_cell(members) {
+  proof if table.numbering.find_cell(other) == table.numbering.find_cell(members) {
     cells_are_not_shared(table.numbering, other, members)
   }
 }
@@ -88,9 +78,9 @@ pub proof fn subsets_keep_values(
     sorted_items = members.sorted().map(member => items[member])
     named_items = members.map(member => items[member])
     members_come_back(part.numbering, members, cell)
-
-    // Without these steps, the proof takes a long search.
     prove part.get(members) == some(part.cells[cell])
+
+    // The cell holds the whole table's value for one ordering of the same items.
     prove whole.get(sorted_items) == some(part.cells[cell])
     prove is_permutation(sorted_items, named_items) by {
       permutation_map(members.sorted(), members, member => items[member])

@@ -30,7 +30,6 @@ pub fn rank(group: [Int], step: Step) -> Size {
   for at, member in group {
     invariant total == exact_rank(group[..at], step)
 
-    proof rank_splits(group, at + 1, step)
     total += groups_below(member, at + 1, step)
   }
 
@@ -68,20 +67,16 @@ pub fn unrank(cell: Size, items: Size, size: Size, step: Step) -> List<Int> {
     invariant group.size == size
       and limit <= items
       and rest < group_count(limit, at, step) <= max_count
-    invariant is_group(group[at..], items, step)
     invariant every i in at..size { limit - 1 + step <= group[i] }
     invariant rest + rank_of_top(group[at..], at, step) == cell
 
     member = highest_member(rest, limit, at + 1, step)
     proof counts_grow(member + 1, limit, at + 1, step)
-    spec above = group[at + 1..]
     group[at] = member
-    prove group[at..][1..] == above
     rest -= groups_below(member, at + 1, step)
     limit = member + 1 - step
   }
 
-  proof rank_splits(group, 0, step)
   group
 }
 
@@ -94,6 +89,8 @@ fn highest_member(cell: Size, items: Size, size: Size, step: Step) -> Size {
   var low: Size = 0, high: Size = items
   while high - low > 1 {
     invariant low < high <= items
+
+    // The groups whose highest member is m have the ranks from group_count(m) to the next count.
     invariant group_count(low, size, step) <= cell < group_count(high, size, step)
 
     middle = (low + high) / 2
@@ -113,11 +110,6 @@ pub inline fn insert_member(others: [Int], item: Size, items: Size, step: Step, 
 
   lower = others.find_where(other => other >= item) else others.size
   for at in 0..group.size {
-    invariant every i in 0..at {
-      group[i]
-        == if i < lower { others[i] } else if i == lower { item } else { others[i - 1] + step }
-    }
-
     group[at] = if at < lower {
       others[at]
     } else if at == lower {
@@ -126,8 +118,6 @@ pub inline fn insert_member(others: [Int], item: Size, items: Size, step: Step, 
       others[at - 1] + step
     }
   }
-
-  prove group[lower] == item
 }
 
 // Turns a group into the one with the next rank. It raises the lowest member that has room above
@@ -140,7 +130,6 @@ pub inline fn advance(edit group: [Int], items: Size, step: Step) {
   var at: Size = 0
   while at + 1 < group.size and group[at] + step == group[at + 1] {
     invariant at < group.size and group[at..] == (old group)[at..] and at * step <= group[at]
-    invariant every i in 0..at { group[i] == i * step }
     invariant exact_rank((old group)[..at], step) + 1 == group_count(group[at] + 1 - step, at, step)
 
     group[at] = at * step
@@ -152,11 +141,6 @@ pub inline fn advance(edit group: [Int], items: Size, step: Step) {
     lowest_group_is_first(group[..at], step)
     rank_splits(group, at + 1, step)
     rank_splits(old group, at + 1, step)
-    prove group[at + 1..] == (old group)[at + 1..]
-    prove exact_rank(group, step) == exact_rank(old group, step) + 1
-    if group[group.size - 1] >= items {
-      counts_grow(items, group[group.size - 1], group.size, step)
-    }
   }
 }
 
@@ -217,7 +201,6 @@ pub proof fn ranks_differ(a: [Int], b: [Int], items: Int, step: Step) {
     rank_is_in_range(b, b[last] + 1, step)
     if a[last] < b[last] { counts_grow(a[last] + 1, b[last], a.size, step) }
     if b[last] < a[last] { counts_grow(b[last] + 1, a[last], a.size, step) }
-    prove a[last] == b[last]
     ranks_differ(a[..last], b[..last], items, step)
   }
 }

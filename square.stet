@@ -65,9 +65,6 @@ pub fn Table.from_square_reconciled<T: Owned + Copy + Equal, E>(
   var imported = lower_triangle(rows, diagonal)
   spec layout = imported.numbering
   for row in 0..rows.size {
-    invariant imported.numbering == layout
-      and imported.is_reconciled_before(rows, row, 0, reconcile)
-
     for column in row + 1..rows.size {
       invariant imported.numbering == layout
         and imported.is_reconciled_before(rows, row, column, reconcile)

@@ -1,5 +1,5 @@
 import pairtable { Gap, Table, pairs, pairs_with_repeats }
-import ./model { all_groups, labeled, small_shapes }
+import ./model { all_groups, items_left, labeled, merged, small_shapes, write_down }
 
 test "merging two clusters keeps the nearer distance to each other one" {
   var distances = Table<Int>.from_cells(pairs, 4, [10, 20, 21, 35, 31, 32])
@@ -23,26 +23,15 @@ test "the rule gets every old cell that a new one stands for, and no other cell 
   gap = each(Gap.all)
   for kept in 0..item_count {
     for dropped in List.filled_by(item_count, i => i).filter(i => i != kept) {
-      var items = List.filled_by(item_count, i => i)
-      if gap is :shift_down { items.remove(dropped) } else { items.swap_remove(dropped) }
-
-      // This rule writes down all that it's given.
       var labels = labeled(shape, item_count), calls = 0
-      merged = labels.merge_items(kept, dropped, (others, values) => {
+      item = labels.merge_items(kept, dropped, (others, values) => {
         calls += 1
-        others + [-1] + values.flatten()
+        write_down(others, values)
       }, gap)
 
-      groups = all_groups(shape, items.size).map(group => group.map(i => items[i]).sorted())
-      expect items[merged] == kept and labels.item_count() == items.size
-      expect calls == groups.count(group => group.has(kept))
-      expect labels.cells == groups.map(group => {
-        if not group.has(kept) { return group }
-        sources = all_groups(shape, item_count)
-          .filter(source => source.map(i => if i == dropped { kept } else { i }).sorted() == group)
-          .sorted_by(source => source.count(i => i == dropped))
-        group.filter(i => i != kept) + [-1] + sources.flatten()
-      })
+      expect items_left(item_count, dropped, gap)[item] == kept
+      expect calls == all_groups(shape, item_count - 1).count(group => group.has(item))
+      expect labels == merged(shape, item_count, kept, dropped, gap)
     }
   }
 }

@@ -2,8 +2,8 @@
 
 import ./counting { Step, count_groups, counts_are_binomials, group_count }
 import ./ranking {
-  advance, exact_rank, groups_below, insert_member, is_group, rank, rank_is_in_range, rank_of_pair,
-  rank_of_triple, ranks_differ, unrank,
+  advance, exact_group, exact_rank, groups_below, insert_member, is_group, rank, rank_is_in_range,
+  rank_of_pair, rank_of_triple, ranks_differ, unrank,
 }
 
 // A group's members have to fit in a List.
@@ -143,10 +143,21 @@ pub fn Numbering.members_of(self, cell: Int) -> List<Int>? {
   claim never panics
   claim terminates
   claim (result is not none) == (0 <= cell < @cell_count)
-  claim if result is some(members) { @is_group_of(members, cell) }
+  claim if result is some(members) { @is_group_of(members, cell) and members == @group_at(cell) }
 
   if not 0 <= cell < @cell_count { return none }
-  unrank(cell, @item_count, @shape.group_size, @shape.step())
+  members = unrank(cell, @item_count, @shape.group_size, @shape.step())
+  proof cell_has_one_group(self, members, cell)
+  members
+}
+
+// A cell's members in ascending order, as `members_of` returns them.
+pub spec fn Numbering.group_at(self, cell: Int) -> [Int] {
+  opaque
+
+  claim if 0 <= cell < @cell_count { @is_group_of(result, cell) }
+
+  exact_group(cell, @item_count, @shape.group_size, @shape.step())
 }
 
 // Whether these are the cell's members, in ascending order.
@@ -166,6 +177,7 @@ internal inline fn Numbering.each_from<E>(self, first: Size, visit: fn(Int, [Int
   for cell in first..@cell_count {
     invariant cell == @cell_count or @is_group_of(group, cell)
 
+    proof cell_has_one_group(self, group, cell)
     visit(cell, group)
     if cell + 1 < @cell_count { advance(edit group, @item_count, step) }
   }
@@ -201,12 +213,11 @@ internal fn Numbering.values_from<T: Owned, E>(
   value_of: fn([Int]) -> T fails E,
 ) -> List<T> fails E {
   require first <= @cell_count
+  claim succeeds == every cell in first..@cell_count { value_of(@group_at(cell)) succeeds }
   claim if succeeds { result.size == @cell_count - first }
   claim if succeeds {
     every cell in first..@cell_count {
-      @members_of(cell) is some(group)
-        and value_of(group) returns value
-        and identical(result[cell - first], value)
+      value_of(@group_at(cell)) returns value and identical(result[cell - first], value)
     }
   }
 
@@ -215,12 +226,9 @@ internal fn Numbering.values_from<T: Owned, E>(
   @each_from(first, (cell, members) => {
     invariant values.size == cell - first
     invariant every done in first..cell {
-      @members_of(done) is some(group)
-        and value_of(group) returns value
-        and identical(values[done - first], value)
+      value_of(@group_at(done)) returns value and identical(values[done - first], value)
     }
 
-    proof members_of_is_the_group(self, members, cell)
     values.push(value_of(members))
   })
 
@@ -263,11 +271,10 @@ fn first_repeat(items: [Int]) -> Int? {
   none
 }
 
-internal proof fn members_of_is_the_group(numbering: Numbering, group: [Int], cell: Int) {
-  require numbering.is_group_of(group, cell), 0 <= cell < numbering.cell_count
-  claim numbering.members_of(cell) is some(members) and members == group
+internal proof fn cell_has_one_group(numbering: Numbering, group: [Int], cell: Int) {
+  require numbering.is_group_of(group, cell)
+  claim 0 <= cell < numbering.cell_count and group == numbering.group_at(cell)
 
-  if numbering.members_of(cell) is some(members) {
-    ranks_differ(members, group, numbering.item_count, numbering.shape.step())
-  }
+  rank_is_in_range(group, numbering.item_count, numbering.shape.step())
+  ranks_differ(group, numbering.group_at(cell), numbering.item_count, numbering.shape.step())
 }

@@ -5,7 +5,7 @@ pub module
 part square
 
 import ./counting { group_count, small_counts }
-import ./numbering { are_distinct, members_of_is_the_group }
+import ./numbering { are_distinct }
 import ./ranking { counts_grow, ranks_differ }
 
 pub type GroupSize = numbering.GroupSize
@@ -53,8 +53,17 @@ pub fn Table.filled_by<T: Owned, E>(
   item_count: Size,
   value_of: fn([Int]) -> T fails E,
 ) -> Table<T> fails Problem | E {
+  claim succeeds
+    == (Numbering.new(shape, item_count) returns made
+      and every cell in 0..made.cell_count { value_of(made.group_at(cell)) succeeds })
   claim if succeeds {
     result.shape() == shape and result.item_count() == item_count
+  }
+
+  claim if succeeds {
+    every cell, stored in result.cells {
+      value_of(result.numbering.group_at(cell)) returns value and identical(stored, value)
+    }
   }
 
   numbering = Numbering.new(shape, item_count)
@@ -152,6 +161,12 @@ pub fn Table.row<T: Owned + Copy>(self, others: [Int]) -> List<T?> fails Problem
 // cell, with the members in ascending order, so the new item is the last of them.
 pub fn Table.add_item<T: Owned, E>(edit self, value_of: fn([Int]) -> T fails E) -> ignorable Size
     fails Problem | E {
+  claim succeeds
+    == (Numbering.new((old self).shape(), (old self).item_count() + 1) returns larger
+      and every cell in (old @cells.size)..larger.cell_count {
+        value_of(larger.group_at(cell)) succeeds
+      })
+
   claim if fails { identical(self, old self) }
   claim if succeeds {
     result == (old self).item_count()
@@ -161,9 +176,7 @@ pub fn Table.add_item<T: Owned, E>(edit self, value_of: fn([Int]) -> T fails E) 
 
   claim @cells.size >= old @cells.size and identical(@cells[..old @cells.size], old @cells)
   claim every cell in (old @cells.size)..@cells.size {
-    @members_of(cell) is some(group)
-      and value_of(group) returns value
-      and identical(@cells[cell], value)
+    value_of(@numbering.group_at(cell)) returns value and identical(@cells[cell], value)
   }
 
   item = @item_count()
@@ -203,7 +216,6 @@ pub fn Table.subset<T: Owned + Copy>(self, items: [Int]) -> Table<T> fails Probl
       originals.push(items[member])
     }
 
-    proof members_of_is_the_group(chosen, members, cell)
     cells.push(@get(originals) else panic("chosen items have a cell"))
   })
 

@@ -2,11 +2,15 @@
 // package's rules in terms of the calls that a user makes.
 
 import ./numbering { Numbering }
-import ./pairtable { Diagonal, Gap, Shape, Table }
+import ./pairtable { Diagonal, Gap, Mismatch, Shape, Table }
 import ./ranking { ranks_differ }
 
 // What the closures below fail with, so that the proofs cover a callback that fails.
 pub data Refused {}
+
+// The closures below look their arguments up in one of these, and fail if they aren't there. It may
+// hold anything, so it stands for any callback that gives the same arguments the same answer.
+pub type Answers<Arguments: Key> = Map<Arguments, Int>
 
 // Every ordering of the same members reaches the same cell.
 pub proof fn order_is_ignored(numbering: Numbering, a: [Int], b: [Int]) {
@@ -54,14 +58,14 @@ pub fn set_then_get(edit table: Table<Int>, members: [Int], value: Int, other: [
 }
 
 // Adding an item leaves every group with the cell number and the value that it had.
-pub fn add_moves_nothing(edit table: Table<Int>, members: [Int]) {
+pub fn add_moves_nothing(edit table: Table<Int>, members: [Int], answers: Answers<List<Int>>) {
   claim if succeeds { table.item_count() == (old table).item_count() + 1 }
   claim if (old table).numbering.has_cell(members) {
     table.cell_of(members) == (old table).cell_of(members)
       and table.get(members) == (old table).get(members)
   }
 
-  table.add_item(group => group.first_where(member => member > 2) else fail Refused {})
+  table.add_item(group => answers.get(group) else fail Refused {})
 }
 
 // In a subset or a new order, any members have the value of the items that they stand for.
@@ -108,16 +112,28 @@ pub fn import_then_get(rows: [List<Int>], diagonal: Diagonal, row: Size, column:
 pub fn read_row(table: Table<Int>, others: [Int]) -> List<Int?> { table.row(others) }
 pub fn put_in_order(edit table: Table<Int>, order: [Int]) { table.reorder(order) }
 
-pub fn fill_or_refuse(shape: Shape, item_count: Size) -> Table<Int> {
-  Table.filled_by(shape, item_count, group => group.first() else fail Refused {})
+pub fn fill_or_refuse(shape: Shape, item_count: Size, answers: Answers<List<Int>>) -> Table<Int> {
+  Table.filled_by(shape, item_count, group => answers.get(group) else fail Refused {})
 }
 
-pub fn merge_or_refuse(edit table: Table<Int>, kept: Int, dropped: Int, gap: Gap) {
-  table.merge_items(kept, dropped, (_, values) => values.min() else fail Refused {}, gap)
+pub fn merge_or_refuse(
+  edit table: Table<Int>,
+  kept: Int,
+  dropped: Int,
+  gap: Gap,
+  answers: Answers<(List<Int>, List<Int>)>,
+) {
+  table.merge_items(kept, dropped, (others, values) => {
+    answers.get((copy others, copy values)) else fail Refused {}
+  }, gap)
 }
 
-pub fn reconcile_or_refuse(rows: [List<Int>], diagonal: Diagonal) -> Table<Int> {
-  Table.from_square_reconciled(rows, diagonal, (_, above, below) => {
-    above.checked_sub(below) else fail Refused {}
+pub fn reconcile_or_refuse(
+  rows: [List<Int>],
+  diagonal: Diagonal,
+  answers: Answers<(Mismatch, Int, Int)>,
+) -> Table<Int> {
+  Table.from_square_reconciled(rows, diagonal, (mismatch, above, below) => {
+    answers.get((mismatch, above, below)) else fail Refused {}
   })
 }

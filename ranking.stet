@@ -21,6 +21,22 @@ pub spec fn exact_rank(group: [Int], step: Step) -> Int {
   exact_rank(group[..group.size - 1], step) + group_count(group[group.size - 1], group.size, step)
 }
 
+// The group that has this rank. As in `group_count`, it either leaves out the last item, or ends
+// with it.
+pub spec fn exact_group(cell: Int, items: Int, size: Int, step: Step) -> [Int] {
+  opaque
+
+  decreases max(items, 0) + max(size, 0)
+  claim if size >= 0 and 0 <= cell < group_count(items, size, step) {
+    result.size == size and is_group(result, items, step) and exact_rank(result, step) == cell
+  }
+
+  if size <= 0 or items <= 0 { return [] }
+  without_last = group_count(items - 1, size, step)
+  if cell < without_last { return exact_group(cell, items - 1, size, step) }
+  exact_group(cell - without_last, items - step, size - 1, step) + [items - 1]
+}
+
 pub fn rank(group: [Int], step: Step) -> Size {
   proved require every member in group { 0 <= member <= max_count }
   proved require exact_rank(group, step) <= max_count

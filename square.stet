@@ -57,6 +57,7 @@ pub fn Table.from_square_reconciled<T: Owned + Copy + Equal, E>(
   diagonal: Diagonal,
   reconcile: fn(Mismatch, T, T) -> T fails E,
 ) -> Table<T> fails NotSquare | E {
+  claim succeeds == can_reconcile_before(rows, rows.size, 0, reconcile)
   claim if succeeds { is_square(rows) and result.item_count() == rows.size }
   claim if succeeds { result.shape().has_repeats == (diagonal is :keep_diagonal) }
   claim if succeeds { result.is_reconciled_before(rows, rows.size, 0, reconcile) }
@@ -175,6 +176,22 @@ pub spec fn Table.is_reconciled_before<T: Owned + Equal, E>(
           and identical(@get([j, i]), some(value))
       } else {
         identical(@get([j, i]), some(rows[j][i]))
+      }
+    }
+  }
+}
+
+// Whether `reconcile` succeeds for each mismatch that's read before this place.
+pub spec fn can_reconcile_before<T: Owned + Equal, E>(
+  rows: [List<T>],
+  row: Int,
+  column: Int,
+  reconcile: fn(Mismatch, T, T) -> T fails E,
+) -> Bool {
+  is_square(rows) and every i in 0..rows.size {
+    every j in i + 1..rows.size {
+      if rows[i][j] != rows[j][i] and (i < row or (i == row and j < column)) {
+        reconcile(Mismatch { row: i, column: j }, rows[i][j], rows[j][i]) succeeds
       }
     }
   }

@@ -107,6 +107,89 @@ pub fn import_then_get(rows: [List<Int>], diagonal: Diagonal, row: Size, column:
   imported.get([row, column])
 }
 
+// In the next few functions, the callback adds the members that it's given to `calls`.
+
+// Whether the calls were for the cells from `first` on, in order, and none came after a failure.
+spec fn are_in_cell_order(
+  calls: [List<Int>],
+  numbering: Numbering,
+  first: Int,
+  answers: Answers<List<Int>>,
+) -> Bool {
+  first + calls.size <= numbering.cell_count and every at, members in calls {
+    members == numbering.group_at(first + at) and (at == calls.size - 1 or answers.has(members))
+  }
+}
+
+spec fn were_all_answered(calls: [List<Int>], answers: Answers<List<Int>>) -> Bool {
+  every members in calls { answers.has(members) }
+}
+
+// Filling a table calls the callback once for each cell, in order, and stops if it fails.
+pub fn filling_asks_once(
+  shape: Shape,
+  item_count: Size,
+  answers: Answers<List<Int>>,
+  edit calls: List<List<Int>>,
+) {
+  require calls.is_empty()
+  claim if Numbering.new(shape, item_count) returns numbering {
+    are_in_cell_order(calls, numbering, 0, answers)
+      and succeeds == were_all_answered(calls, answers)
+      and (fails or calls.size == numbering.cell_count)
+  }
+
+  _ = Table.filled_by(shape, item_count, members => {
+    calls.push(members)
+    answers.get(members) else fail Refused {}
+  })
+}
+
+// Adding an item does the same for the new cells.
+pub fn adding_asks_once(
+  edit table: Table<Int>,
+  answers: Answers<List<Int>>,
+  edit calls: List<List<Int>>,
+) {
+  require calls.is_empty()
+  claim if Numbering.new((old table).shape(), (old table).item_count() + 1) returns grown {
+    are_in_cell_order(calls, grown, old table.cells.size, answers)
+      and succeeds == were_all_answered(calls, answers)
+      and (fails or old table.cells.size + calls.size == grown.cell_count)
+  }
+
+  spec before = table
+  table.add_item(members => {
+    invariant if Numbering.new(before.shape(), before.item_count() + 1) returns grown {
+      are_in_cell_order(calls, grown, before.cells.size, answers)
+        and were_all_answered(calls, answers)
+    }
+
+    calls.push(members)
+    answers.get(members) else fail Refused {}
+  })
+}
+
+// So does `each`, which also passes each cell's value.
+pub fn each_visits_once(
+  table: Table<Int>,
+  answers: Answers<List<Int>>,
+  edit calls: List<List<Int>>,
+  edit values: List<Int>,
+) {
+  require calls.is_empty(), values.is_empty()
+  claim are_in_cell_order(calls, table.numbering, 0, answers)
+  claim values == table.cells[..calls.size]
+  claim succeeds == were_all_answered(calls, answers)
+  claim if succeeds { calls.size == table.cells.size }
+
+  table.each((members, value) => {
+    calls.push(members)
+    values.push(value)
+    if not answers.has(members) { fail Refused {} }
+  })
+}
+
 // These calls give the generic functions a type and a closure to be proved for.
 
 pub fn read_row(table: Table<Int>, others: [Int]) -> List<Int?> { table.row(others) }

@@ -1,9 +1,11 @@
 // Converts between the members that a caller names, in any order, and cell numbers.
 
+part proofs/item_cells
+
 import ./counting { Step, count_groups, counts_are_binomials, group_count }
 import ./ranking {
   advance, exact_group, exact_rank, groups_below, insert_member, is_group, rank, rank_is_in_range,
-  rank_of_pair, rank_of_triple, ranks_differ, unrank,
+  rank_of_pair, rank_of_triple, ranks_differ, unrank, with_member, counts_grow,
 }
 
 // A group's members have to fit in a List.
@@ -167,6 +169,17 @@ pub spec fn Numbering.is_group_of(self, group: [Int], cell: Int) -> Bool {
     and exact_rank(group, @shape.step()) == cell
 }
 
+// Whether an item is one of a cell's members.
+pub spec fn Numbering.holds(self, cell: Int, item: Int) -> Bool { @group_at(cell).has(item) }
+
+// How many of the cells below `end` hold an item.
+pub spec fn Numbering.count_with(self, item: Int, end: Int) -> Int {
+  decreases max(end, 0)
+  claim 0 <= result <= max(end, 0)
+
+  if end <= 0 { 0 } else { @count_with(item, end - 1) + Int(@holds(end - 1, item)) }
+}
+
 // Visits the cells from `first` on, in order, with their members.
 internal inline fn Numbering.each_from<E>(self, first: Size, visit: fn(Int, [Int]) fails E)
     fails E {
@@ -194,13 +207,21 @@ internal inline fn Numbering.each_with<E>(self, item: Size, visit: fn(Int, [Int]
   step = @shape.step()
   pool = @item_count - step
   count = groups_below(pool, size - 1, step)
-  proof counts_are_binomials(@item_count, size, step)
+  proof {
+    counts_are_binomials(@item_count, size, step)
+    item_has_a_cell_for_each_group(self, item)
+  }
+
   var others = unrank(0, pool, size - 1, step), group = List.filled(size, 0)
   for done in 0..count {
     invariant done == count or exact_rank(others, step) == done
 
     insert_member(others, item, @item_count, step, edit group)
-    proof rank_is_in_range(group, @item_count, step)
+    proof {
+      cell_has_one_group(self, group, exact_rank(group, step))
+      item_cells_are_in_order(self, item, others)
+    }
+
     visit(rank(group, step), group)
     if done + 1 < count { advance(edit others, pool, step) }
   }

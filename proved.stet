@@ -190,6 +190,53 @@ pub fn each_visits_once(
   })
 }
 
+// `each_with` does the same for just the cells that hold the item.
+pub fn each_with_visits_once(
+  table: Table<Int>,
+  item: Int,
+  answers: Answers<List<Int>>,
+  edit calls: List<List<Int>>,
+  edit values: List<Int>,
+) {
+  require calls.is_empty(), values.is_empty()
+
+  spec cells = cells_with(table.numbering, item, table.cells.size)
+  claim calls.size <= cells.size and values.size == calls.size
+  claim every at, members in calls {
+    members == table.numbering.group_at(cells[at]) and values[at] == table.cells[cells[at]]
+  }
+
+  claim every at in 0..calls.size - 1 { answers.has(calls[at]) }
+  claim succeeds == (0 <= item < table.item_count() and were_all_answered(calls, answers))
+  claim if succeeds { calls.size == cells.size }
+
+  table.each_with(item, (members, value) => {
+    invariant calls.size <= cells.size
+      and values.size == calls.size
+      and were_all_answered(calls, answers)
+    invariant every at, group in calls {
+      group == table.numbering.group_at(cells[at]) and values[at] == table.cells[cells[at]]
+    }
+
+    calls.push(members)
+    values.push(value)
+    if not answers.has(members) { fail Refused {} }
+  })
+}
+
+// The cells below `end` that hold an item, in order.
+spec fn cells_with(numbering: Numbering, item: Int, end: Int) -> [Int] {
+  decreases max(end, 0)
+  claim result.size == numbering.count_with(item, end)
+  claim every cell in result { 0 <= cell < end }
+  claim every cell in 0..end {
+    if numbering.holds(cell, item) { result.get(numbering.count_with(item, cell)) == cell }
+  }
+
+  if end <= 0 { return [] }
+  cells_with(numbering, item, end - 1) + if numbering.holds(end - 1, item) { [end - 1] } else { [] }
+}
+
 // These calls give the generic functions a type and a closure to be proved for.
 
 pub fn read_row(table: Table<Int>, others: [Int]) -> List<Int?> { table.row(others) }

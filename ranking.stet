@@ -117,12 +117,21 @@ fn highest_member(cell: Size, items: Size, size: Size, step: Step) -> Size {
   low
 }
 
-// Writes the group that's made of an item and some other members. If members can't repeat, the
-// others are numbered as if the item weren't there.
+// The group that's made of an item and some other members. If members can't repeat, the others are
+// numbered as if the item weren't there.
+pub spec fn with_member(others: [Int], item: Int, step: Step) -> [Int] {
+  claim result.size == others.size + 1
+
+  if others.size == 0 or others[others.size - 1] + step <= item { return others + [item] }
+  with_member(others[..others.size - 1], item, step) + [others[others.size - 1] + step]
+}
+
+// Writes `with_member(others, item, step)` over `group`.
 pub inline fn insert_member(others: [Int], item: Size, items: Size, step: Step, edit group: [Int]) {
   proved require group.size == others.size + 1 and item < items
   proved require is_group(others, items - step, step)
   claim is_group(group, items, step) and group.has(item)
+  claim group == with_member(others, item, step)
 
   lower = others.find_where(other => other >= item) else others.size
   for at in 0..group.size {
@@ -134,6 +143,8 @@ pub inline fn insert_member(others: [Int], item: Size, items: Size, step: Step, 
       others[at - 1] + step
     }
   }
+
+  proof member_goes_between(others, item, items - step, step, lower)
 }
 
 // Turns a group into the one with the next rank. It raises the lowest member that has room above
@@ -218,5 +229,20 @@ pub proof fn ranks_differ(a: [Int], b: [Int], items: Int, step: Step) {
     if a[last] < b[last] { counts_grow(a[last] + 1, b[last], a.size, step) }
     if b[last] < a[last] { counts_grow(b[last] + 1, a[last], a.size, step) }
     ranks_differ(a[..last], b[..last], items, step)
+  }
+}
+
+// The item goes in above the members that are lower than it.
+pub proof fn member_goes_between(others: [Int], item: Int, items: Int, step: Step, lower: Int) {
+  require is_group(others, items, step), 0 <= lower <= others.size
+  require every at, other in others { (other < item) == (at < lower) }
+  decreases others.size
+  claim every at, member in with_member(others, item, step) {
+    member
+      == if at < lower { others[at] } else if at == lower { item } else { others[at - 1] + step }
+  }
+
+  if others.size > lower {
+    member_goes_between(others[..others.size - 1], item, items, step, lower)
   }
 }

@@ -196,8 +196,10 @@ internal inline fn Numbering.each_from<E>(self, first: Size, visit: fn(Int, [Int
   }
 }
 
-// Visits the cells that hold an item, in order, with their members.
-internal inline fn Numbering.each_with<E>(self, item: Size, visit: fn(Int, [Int]) fails E) fails E {
+// Visits the cells that hold an item, in order. `visit(done, cell, members)` is also told how many
+// it has visited before.
+internal inline fn Numbering.each_with<E>(self, item: Size, visit: fn(Int, Int, [Int]) fails E)
+    fails E {
   require item < @item_count
 
   if @cell_count == 0 { return }
@@ -222,7 +224,7 @@ internal inline fn Numbering.each_with<E>(self, item: Size, visit: fn(Int, [Int]
       item_cells_are_in_order(self, item, others)
     }
 
-    visit(rank(group, step), group)
+    visit(done, rank(group, step), group)
     if done + 1 < count { advance(edit others, pool, step) }
   }
 }
@@ -298,4 +300,22 @@ internal proof fn cell_has_one_group(numbering: Numbering, group: [Int], cell: I
 
   rank_is_in_range(group, numbering.item_count, numbering.shape.step())
   ranks_differ(group, numbering.group_at(cell), numbering.item_count, numbering.shape.step())
+}
+
+internal proof fn cell_has_its_members(numbering: Numbering, members: [Int], cell: Int) {
+  require numbering.find_cell(members) is some(found) and found == cell
+  claim numbering.group_at(cell) == members.sorted()
+    and is_permutation(numbering.group_at(cell), members)
+
+  cell_has_one_group(numbering, members.sorted(), cell)
+}
+
+internal proof fn ordering_reaches_cell(numbering: Numbering, members: [Int], cell: Int) {
+  require 0 <= cell < numbering.cell_count, is_permutation(members, numbering.group_at(cell))
+  claim numbering.find_cell(members) is some(found) and found == cell
+
+  group = numbering.group_at(cell)
+  permutation_transitive(members.sorted(), members, group)
+  prove group.sorted() == group
+  prove members.sorted() == group.sorted()
 }

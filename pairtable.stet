@@ -2,10 +2,12 @@
 
 pub module
 
-part square
+part square, proofs/swapping
 
 import ./counting { group_count, small_counts }
-import ./numbering { are_distinct }
+import ./numbering {
+  are_distinct, cell_has_its_members, item_cells_have_own_places, ordering_reaches_cell,
+}
 import ./ranking { counts_grow, ranks_differ }
 
 pub type GroupSize = numbering.GroupSize
@@ -126,7 +128,10 @@ pub fn Table.each<T: Owned, E>(self, visit: fn([Int], T) fails E) fails E {
 // Like `each`, for just the cells that hold an item.
 pub fn Table.each_with<T: Owned, E>(self, item: Int, visit: fn([Int], T) fails E)
     fails Problem | E {
-  @numbering.each_with(@numbering.check_item(item), (cell, members) => visit(members, @cells[cell]))
+  @numbering.each_with(
+    @numbering.check_item(item),
+    (_, cell, members) => visit(members, @cells[cell]),
+  )
 }
 
 // Returns the values that all but one of a group's members have with each item in turn, or none
@@ -242,20 +247,40 @@ pub fn Table.reorder<T: Owned + Copy>(edit self, order: [Int]) fails Problem {
 pub fn Table.swap_items(edit self, a: Int, b: Int) fails Problem {
   claim succeeds == (0 <= a < @item_count() and 0 <= b < @item_count())
   claim if succeeds { @numbering == old @numbering } else { identical(self, old self) }
+  claim if succeeds {
+    @is_subset_of(old self, range_list(0, @item_count()).swapped(a, b))
+  }
 
   @numbering.check_items([a, b], 2, may_repeat: true)
+  spec layout = @numbering
+  spec before = @cells
+  proof visits_swap_every_pair(layout, a, b)
   var mirror = List<Int>()
-  @numbering.each_with(a, (cell, members) => {
+  @numbering.each_with(a, (done, cell, members) => {
+    invariant @numbering == layout and @cells.size == before.size
+    invariant every at, value in @cells {
+      identical(some(value), before.get(swapped_from(layout, at, a, b, done)))
+    }
+
+    proof visit_swaps_one_pair(layout, cell, a, b, done)
+    prove members.count(member => member == a) == members.count_of(a)
+    prove members.count(member => member == b) == members.count_of(b)
+
     // Of a group and its mirror image, only one passes this test, so they aren't swapped back.
     if members.count(member => member == a) > members.count(member => member == b) {
       mirror.clear()
-      for member in members {
+      for at, member in members {
+        invariant mirror == members[..at].map(each => mirrored(each, a, b))
+
         mirror.push(if member == a { b } else if member == b { a } else { member })
       }
 
+      proof mirror_has_a_cell(layout, cell, a, b)
       @cells.swap(cell, @numbering.find_cell(mirror) else panic("a mirror image has a cell"))
     }
   })
+
+  proof mirrors_make_a_swap(self, old self, a, b)
 }
 
 // How to fill the gap that an item leaves in the numbers.
@@ -327,7 +352,7 @@ fn Table.merged_cells<T: Owned + Copy, E>(
   rule: fn([Int], [T]) -> T fails E,
 ) -> List<(Int, T)> fails E {
   var merged = List<(Int, T)>(), others = List<Int>(), mix = List<Int>(), values = List<T>()
-  @numbering.each_with(kept, (cell, members) => {
+  @numbering.each_with(kept, (_, cell, members) => {
     if members.has(dropped) { return }
 
     others.clear()
@@ -354,9 +379,9 @@ fn Table.merged_cells<T: Owned + Copy, E>(
 // they have once the later items are renumbered.
 fn move_to_end<T: Owned>(edit cells: [T], layout: Numbering, item: Size) {
   var passed = 0, next = 0
-  layout.each_with(item, (cell, _) => {
-    move_down(edit cells, next, cell, passed)
-    passed += 1
+  layout.each_with(item, (done, cell, _) => {
+    move_down(edit cells, next, cell, done)
+    passed = done + 1
     next = cell + 1
   })
 

@@ -178,3 +178,22 @@ proof fn item_cells_are_in_order(numbering: Numbering, item: Int, others: [Int])
   item_cells_are_complete(numbering, item)
   cells_are_counted(numbering, cells, item, true, cells[at])
 }
+
+// No two of an item's cells have the same place among them.
+internal proof fn item_cells_have_own_places(numbering: Numbering, item: Int, end: Int) {
+  decreases max(end, 0)
+  claim every cell in 0..end {
+    numbering.count_with(item, cell) + Int(numbering.holds(cell, item))
+      <= numbering.count_with(item, end)
+  }
+
+  claim every high in 0..end {
+    every low in 0..high {
+      if numbering.holds(low, item) {
+        numbering.count_with(item, low) < numbering.count_with(item, high)
+      }
+    }
+  }
+
+  if end > 0 { item_cells_have_own_places(numbering, item, end - 1) }
+}

@@ -2,11 +2,12 @@
 
 pub module
 
-part square, proofs/swapping
+part square, proofs/swapping, proofs/removing
 
 import ./counting { group_count, small_counts }
 import ./numbering {
   are_distinct, cell_has_its_members, item_cells_have_own_places, ordering_reaches_cell,
+  other_cells_close_up, skipping, cell_has_one_group,
 }
 import ./ranking { counts_grow, ranks_differ }
 
@@ -288,6 +289,14 @@ pub fn Table.swap_items(edit self, a: Int, b: Int) fails Problem {
 // - `move_last` gives the last item its number, as `swap_remove` does. It moves one item's cells.
 pub type Gap = shift_down | move_last
 
+// The old number of each item that's left after a removal.
+pub spec fn items_left(item_count: Int, removed: Int, gap: Gap) -> [Int] {
+  range_list(0, item_count - 1).map(item => match gap {
+    :shift_down => if item < removed { item } else { item + 1 }
+    :move_last => if item == removed { item_count - 1 } else { item }
+  })
+}
+
 // Removes an item and every cell that holds it.
 pub fn Table.remove_item(edit self, item: Int, gap: Gap = :shift_down) fails Problem {
   claim succeeds == (0 <= item < (old self).item_count())
@@ -295,6 +304,10 @@ pub fn Table.remove_item(edit self, item: Int, gap: Gap = :shift_down) fails Pro
     @shape() == (old self).shape() and @item_count() == (old self).item_count() - 1
   } else {
     identical(self, old self)
+  }
+
+  claim if succeeds {
+    @is_subset_of(old self, items_left((old self).item_count(), item, gap))
   }
 
   removed = @numbering.check_item(item)
@@ -305,8 +318,15 @@ pub fn Table.remove_item(edit self, item: Int, gap: Gap = :shift_down) fails Pro
     :move_last => @swap_items(removed, last)
   }
 
+  spec moved = self
+  proof counts_grow(last, last + 1, shrunk.shape.group_size, shrunk.shape.step())
   @cells.truncate(shrunk.cell_count)
   @numbering = shrunk
+  proof if gap is :shift_down {
+    closing_up_keeps_values(self, old self, item)
+  } else {
+    dropping_last_keeps_values(self, moved, old self, item)
+  }
 }
 
 // Makes two items into one, which takes the place of `kept`, and then removes `dropped`. It returns
@@ -378,21 +398,38 @@ fn Table.merged_cells<T: Owned + Copy, E>(
 // Moves the cells that hold an item to the end. The others keep their order, which is the one that
 // they have once the later items are renumbered.
 fn move_to_end<T: Owned>(edit cells: [T], layout: Numbering, item: Size) {
+  proved require cells.size == layout.cell_count and item < layout.item_count
+  claim is_closed_up(cells, old cells, layout, item, cells.size)
+
+  spec before = cells
+  proof item_cells_have_own_places(layout, item, layout.cell_count)
   var passed = 0, next = 0
   layout.each_with(item, (done, cell, _) => {
+    invariant passed == done and done == layout.count_with(item, next) and 0 <= next <= cells.size
+    invariant next == 0 or layout.holds(next - 1, item)
+    invariant is_closed_up(cells, before, layout, item, next)
+
+    proof no_cell_is_between(layout, item, next, cell)
     move_down(edit cells, next, cell, done)
     passed = done + 1
     next = cell + 1
   })
 
+  proof no_cell_is_between(layout, item, next, cells.size)
   move_down(edit cells, next, cells.size, passed)
 }
 
 fn move_down<T: Owned>(edit cells: [T], start: Int, end: Int, distance: Int) {
   require 0 <= distance <= start and end <= cells.size
+  proved require start <= end
+  claim is_moved_down(cells, old cells, start, end, distance)
 
   if distance == 0 { return }
-  for cell in start..end { cells.swap(cell - distance, cell) }
+  for cell in start..end {
+    invariant is_moved_down(cells, old cells, start, cell, distance)
+
+    cells.swap(cell - distance, cell)
+  }
 }
 
 // Whether each cell has the value that the whole table has for the items that it stands for.

@@ -197,3 +197,95 @@ internal proof fn item_cells_have_own_places(numbering: Numbering, item: Int, en
 
   if end > 0 { item_cells_have_own_places(numbering, item, end - 1) }
 }
+
+// What a group's members were called before an item was removed, and the later ones moved down.
+internal spec fn skipping(group: [Int], item: Int) -> [Int] {
+  group.map(member => if member < item { member } else { member + 1 })
+}
+
+proof fn skipping_keeps_order(a: [Int], b: [Int], item: Int, items: Int, step: Step) {
+  require a.size == b.size, is_group(a, items, step), is_group(b, items, step)
+  require exact_rank(a, step) < exact_rank(b, step)
+  decreases a.size
+  claim exact_rank(skipping(a, item), step) < exact_rank(skipping(b, item), step)
+
+  last = a.size - 1
+  highest_member_decides(b, a, items, step)
+  if a[last] == b[last] {
+    skipping_keeps_order(a[..last], b[..last], item, items, step)
+    prove skipping(a, item)[..last] == skipping(a[..last], item)
+    prove skipping(b, item)[..last] == skipping(b[..last], item)
+  } else {
+    highest_member_decides(skipping(a, item), skipping(b, item), items + 1, step)
+  }
+}
+
+// The cells that don't hold an item, in the order of the groups that they'd have without it.
+spec fn Numbering.other_cells(self, item: Int) -> [Int] {
+  step = @shape.step()
+  pool = @item_count - 1
+  size = @shape.group_size
+  range_list(0, group_count(pool, size, step)).map(at => {
+    exact_rank(skipping(exact_group(at, pool, size, step), item), step)
+  })
+}
+
+proof fn other_cells_are_complete(numbering: Numbering, item: Int) {
+  require 0 <= item < numbering.item_count
+  claim numbering.are_all_cells(numbering.other_cells(item), item, false)
+
+  step = numbering.shape.step()
+  pool = numbering.item_count - 1
+  size = numbering.shape.group_size
+  cells = numbering.other_cells(item)
+  prove every at, cell in cells {
+    0 <= cell < numbering.cell_count and not numbering.holds(cell, item)
+  } by {
+    cell_has_one_group(numbering, skipping(exact_group(at, pool, size, step), item), cell)
+  }
+
+  prove every j in 0..cells.size {
+    every i in 0..j { cells[i] < cells[j] }
+  } by {
+    skipping_keeps_order(
+      exact_group(i, pool, size, step),
+      exact_group(j, pool, size, step),
+      item,
+      pool,
+      step,
+    )
+  }
+
+  prove every cell in 0..numbering.cell_count {
+    if not numbering.holds(cell, item) { cells.has(cell) }
+  } by {
+    group = numbering.group_at(cell).map(member => if member < item { member } else { member - 1 })
+    at = exact_rank(group, step)
+    prove skipping(group, item) == numbering.group_at(cell)
+    rank_is_in_range(group, pool, step)
+    ranks_differ(group, exact_group(at, pool, size, step), pool, step)
+    prove cells[at] == cell
+  }
+}
+
+// Removing an item lowers each other cell's number by the number of the item's cells below it.
+internal proof fn other_cells_close_up(
+  numbering: Numbering,
+  shrunk: Numbering,
+  item: Int,
+  cell: Int,
+) {
+  require shrunk.shape == numbering.shape, shrunk.item_count == numbering.item_count - 1
+  require 0 <= item < numbering.item_count, 0 <= cell < shrunk.cell_count
+  claim numbering.find_cell(skipping(shrunk.group_at(cell), item)) is some(was)
+    and not numbering.holds(was, item)
+    and was - numbering.count_with(item, was) == cell
+
+  cells = numbering.other_cells(item)
+  group = skipping(shrunk.group_at(cell), item)
+  unfold shrunk.group_at(cell)
+  other_cells_are_complete(numbering, item)
+  cells_are_counted(numbering, cells, item, false, cells[cell])
+  cell_has_one_group(numbering, group, cells[cell])
+  ordering_reaches_cell(numbering, group, cells[cell])
+}

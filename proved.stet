@@ -1,8 +1,10 @@
 // This file is only here for its proofs, and the package's users can't import it. It states the
 // package's rules in terms of the calls that a user makes.
 
-import ./numbering { Numbering }
-import ./pairtable { Diagonal, Gap, Mismatch, Shape, Table }
+import ./numbering { Numbering, cell_has_its_members }
+import ./pairtable {
+  Diagonal, Gap, Mismatch, Shape, Table, items_left, mix_of, mix_cell, mixes_have_cells, others_in,
+}
 import ./ranking { ranks_differ }
 
 // What the closures below fail with, so that the proofs cover a callback that fails.
@@ -42,6 +44,15 @@ pub proof fn members_come_back(numbering: Numbering, members: [Int], cell: Size)
   if numbering.members_of(cell) is some(group) {
     ranks_differ(group, members.sorted(), numbering.item_count, numbering.shape.step())
   }
+}
+
+// A table's own conversions are its numbering's, and a cell's number reaches its members' value.
+pub proof fn numbers_reach_values(table: Table<Int>, members: [Int], cell: Size) {
+  require table.cell_of(members) returns found and found == cell
+  claim table.members_of(cell) is some(group) and group == members.sorted()
+  claim table.get_cell(cell) == table.cells[cell] and table.get(members) == table.cells[cell]
+
+  members_come_back(table.numbering, members, cell)
 }
 
 // A value that's set is read back by every ordering of its members, and by no other members.
@@ -91,6 +102,224 @@ pub proof fn subsets_keep_values(
     }
 
     order_is_ignored(whole.numbering, sorted_items, named_items)
+  }
+}
+
+// An item's number after another one is removed.
+spec fn number_after(item: Int, removed: Int, item_count: Int, gap: Gap) -> Int {
+  match gap {
+    :shift_down => if item > removed { item - 1 } else { item }
+    :move_last => if item == item_count - 1 { removed } else { item }
+  }
+}
+
+// Whether members that didn't include a removed item have this value under their new numbers.
+spec fn has_renumbered(
+  after: Table<Int>,
+  members: [Int],
+  removed: Int,
+  gap: Gap,
+  value: Int?,
+) -> Bool {
+  renumbered = members.map(item => number_after(item, removed, after.item_count() + 1, gap))
+  after.numbering.has_cell(renumbered) and after.get(renumbered) == value
+}
+
+proof fn survivors_are_renumbered(
+  before: Numbering,
+  after: Numbering,
+  members: [Int],
+  removed: Int,
+  gap: Gap,
+) {
+  require after.shape == before.shape, after.item_count == before.item_count - 1
+  require 0 <= removed < before.item_count, before.has_cell(members), not members.has(removed)
+
+  spec renumbered = members.map(item => number_after(item, removed, before.item_count, gap))
+  spec items = items_left(before.item_count, removed, gap)
+  claim after.has_cell(renumbered) and renumbered.map(item => items[item]) == members
+}
+
+// Removing an item loses no value but its own, and gives none to the wrong items.
+pub fn removal_loses_nothing_else(edit table: Table<Int>, item: Int, gap: Gap, members: [Int]) {
+  claim if succeeds and (old table).numbering.has_cell(members) and not members.has(item) {
+    has_renumbered(table, members, item, gap, (old table).get(members))
+  }
+
+  spec before = table
+  table.remove_item(item, gap)
+  proof if before.numbering.has_cell(members) and not members.has(item) {
+    survivor_keeps_its_cell(before.numbering, table.numbering, members, item, gap)
+    renumbered = members.map(member => number_after(member, item, table.item_count() + 1, gap))
+    if table.numbering.find_cell(renumbered) is some(cell) {
+      prove before.get(members) == some(table.cells[cell])
+    }
+  }
+}
+
+// After a swap, members have the value that they'd have had with the two items exchanged.
+pub fn swap_then_get(edit table: Table<Int>, a: Int, b: Int, members: [Int]) {
+  claim if succeeds and table.numbering.has_cell(members) {
+    table.get(members) == (old table).get(members.map(item => if item == a {
+      b
+    } else if item == b {
+      a
+    } else {
+      item
+    }))
+  }
+
+  spec before = table
+  table.swap_items(a, b)
+  proof if table.numbering.find_cell(members) is some(cell) {
+    order = range_list(0, table.item_count()).swapped(a, b)
+    group = table.numbering.group_at(cell)
+    cell_has_its_members(table.numbering, members, cell)
+    permutation_map(group, members, item => order[item])
+    order_is_ignored(
+      before.numbering,
+      group.map(item => order[item]),
+      members.map(item => order[item]),
+    )
+    prove before.get(group.map(item => order[item])) == some(table.cells[cell])
+    prove members.map(item => order[item])
+      == members.map(item => if item == a { b } else if item == b { a } else { item })
+  }
+}
+
+// A merge rule's answers, by its `others` and `values`.
+pub type MergeAnswers = Answers<(List<Int>, List<Int>)>
+
+fn look_up(answers: MergeAnswers, others: [Int], values: [Int]) -> Int fails Refused {
+  answers.get((copy others, copy values)) else fail Refused {}
+}
+
+// Merging two items leaves alone every value that's about neither of them.
+pub fn merge_loses_nothing_else(
+  edit table: Table<Int>,
+  kept: Int,
+  dropped: Int,
+  gap: Gap,
+  answers: MergeAnswers,
+  members: [Int],
+) {
+  spec is_bystander =
+    (old table).numbering.has_cell(members) and not members.has(kept) and not members.has(dropped)
+  claim if succeeds and is_bystander {
+    has_renumbered(table, members, dropped, gap, (old table).get(members))
+  }
+
+  spec before = table
+  table.merge_items(kept, dropped, (others, values) => look_up(answers, others, values), gap)
+
+  proof if is_bystander {
+    survivor_keeps_its_cell(before.numbering, table.numbering, members, dropped, gap)
+    renumbered = members.map(member => number_after(member, dropped, table.item_count() + 1, gap))
+    if table.numbering.find_cell(renumbered) is some(cell)
+        and before.numbering.find_cell(members) is some(was) {
+      prove not before.numbering.holds(was, kept)
+      prove table.cells[cell] == before.cells[was]
+    }
+  }
+}
+
+// The cell that members have after a removal stands for the one that they had before it.
+proof fn survivor_keeps_its_cell(
+  before: Numbering,
+  after: Numbering,
+  members: [Int],
+  removed: Int,
+  gap: Gap,
+) {
+  require after.shape == before.shape, after.item_count == before.item_count - 1
+  require 0 <= removed < before.item_count, before.has_cell(members), not members.has(removed)
+
+  spec renumbered = members.map(item => number_after(item, removed, before.item_count, gap))
+  spec items = items_left(before.item_count, removed, gap)
+  claim after.has_cell(renumbered)
+    and after.find_cell(renumbered) is some(cell)
+    and before.find_cell(members) is some(was)
+    and before.find_cell(after.group_at(cell).map(item => items[item])) == was
+    and before.group_at(was) == members.sorted()
+
+  survivors_are_renumbered(before, after, members, removed, gap)
+  if after.find_cell(renumbered) is some(cell) and before.find_cell(members) is some(was) {
+    cell_has_its_members(after, renumbered, cell)
+    cell_has_its_members(before, members, was)
+    permutation_map(after.group_at(cell), renumbered, item => items[item])
+    order_is_ignored(before, after.group_at(cell).map(item => items[item]), members)
+  }
+}
+
+// In clustering, the merged item's distance to another is what the rule makes of that one's
+// distances to `kept` and to `dropped`.
+pub fn merge_then_get(
+  edit table: Table<Int>,
+  kept: Int,
+  dropped: Int,
+  gap: Gap,
+  answers: MergeAnswers,
+  other: Int,
+) -> Int {
+  require table.shape().group_size == 2,
+    0 <= other < table.item_count(),
+    other != kept,
+    other != dropped
+  claim if succeeds {
+    (old table).get([other, kept]) is some(to_kept)
+      and (old table).get([other, dropped]) is some(to_dropped)
+      and look_up(answers, [other], [to_kept, to_dropped]) returns answer
+      and table.get([number_after(other, dropped, (old table).item_count(), gap), result]) == answer
+  }
+
+  spec before = table
+  merged =
+    table.merge_items(kept, dropped, (others, values) => look_up(answers, others, values), gap)
+
+  proof {
+    survivor_keeps_its_cell(before.numbering, table.numbering, [other, kept], dropped, gap)
+    prove [other, kept].map(item => number_after(item, dropped, before.item_count(), gap))
+      == [number_after(other, dropped, before.item_count(), gap), merged]
+    pair_has_two_values(before, kept, dropped, other)
+    pair = [number_after(other, dropped, before.item_count(), gap), merged]
+    if table.numbering.find_cell(pair) is some(cell)
+        and before.numbering.find_cell([other, kept]) is some(was) {
+      items = items_left(before.item_count(), dropped, gap)
+      prove before.numbering.find_cell(table.numbering.group_at(cell).map(item => items[item]))
+        == was
+      prove before.is_merged_value(
+        table.cells[cell],
+        was,
+        kept,
+        dropped,
+        (others, values) => look_up(answers, others, values),
+      )
+      prove look_up(answers, [other], before.values_to_merge(was, kept, dropped)) returns value
+        and value == table.cells[cell]
+    }
+  }
+
+  merged
+}
+
+proof fn pair_has_two_values(table: Table<Int>, kept: Int, dropped: Int, other: Int) {
+  require table.shape().group_size == 2, kept != dropped, other != kept, other != dropped
+  require every item in [kept, dropped, other] { 0 <= item < table.item_count() }
+  claim table.numbering.find_cell([other, kept]) is some(cell)
+    and table.numbering.find_cell([other, dropped]) is some(second)
+    and table.numbering.holds(cell, kept)
+    and others_in(table.numbering, cell, kept) == [other]
+    and table.values_to_merge(cell, kept, dropped) == [table.cells[cell], table.cells[second]]
+
+  layout = table.numbering
+  if layout.find_cell([other, kept]) is some(cell) {
+    cell_has_its_members(layout, [other, kept], cell)
+    prove layout.group_at(cell) == [min(other, kept), max(other, kept)]
+    prove others_in(layout, cell, kept) == [other]
+    prove mix_of(layout, cell, kept, dropped, 0) == [other, kept]
+    prove mix_of(layout, cell, kept, dropped, 1) == [other, dropped]
+    mixes_have_cells(layout, cell, kept, dropped, 0)
+    mixes_have_cells(layout, cell, kept, dropped, 1)
   }
 }
 
@@ -244,18 +473,6 @@ pub fn put_in_order(edit table: Table<Int>, order: [Int]) { table.reorder(order)
 
 pub fn fill_or_refuse(shape: Shape, item_count: Size, answers: Answers<List<Int>>) -> Table<Int> {
   Table.filled_by(shape, item_count, group => answers.get(group) else fail Refused {})
-}
-
-pub fn merge_or_refuse(
-  edit table: Table<Int>,
-  kept: Int,
-  dropped: Int,
-  gap: Gap,
-  answers: Answers<(List<Int>, List<Int>)>,
-) {
-  table.merge_items(kept, dropped, (others, values) => {
-    answers.get((copy others, copy values)) else fail Refused {}
-  }, gap)
 }
 
 pub fn reconcile_or_refuse(

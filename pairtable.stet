@@ -9,7 +9,7 @@ import ./numbering {
   are_distinct, cell_has_its_members, item_cells_have_own_places, ordering_reaches_cell,
   other_cells_close_up, skipping, cell_has_one_group,
 }
-import ./ranking { counts_grow, ranks_differ }
+import ./ranking { cells_limit_items, counts_grow, ranks_differ }
 
 pub type GroupSize = numbering.GroupSize
 pub type Shape = numbering.Shape
@@ -186,6 +186,7 @@ pub fn Table.add_item<T: Owned, E>(edit self, value_of: fn([Int]) -> T fails E) 
   }
 
   item = @item_count()
+  proof cells_limit_items(item, @shape().group_size, @shape().step())
   grown = Numbering.new(@shape(), item + 1)
   proof counts_grow(item, item + 1, @shape().group_size, @shape().step())
   added = grown.values_from(@cells.size, value_of)

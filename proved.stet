@@ -57,6 +57,7 @@ pub proof fn numbers_reach_values(table: Table<Int>, members: [Int], cell: Size)
 
 // A value that's set is read back by every ordering of its members, and by no other members.
 pub fn set_then_get(edit table: Table<Int>, members: [Int], value: Int, other: [Int]) {
+  claim never panics
   claim if succeeds {
     table.get(other)
       == if is_permutation(other, members) { some(value) } else { (old table).get(other) }
@@ -70,6 +71,7 @@ pub fn set_then_get(edit table: Table<Int>, members: [Int], value: Int, other: [
 
 // Adding an item leaves every group with the cell number and the value that it had.
 pub fn add_moves_nothing(edit table: Table<Int>, members: [Int], answers: Answers<List<Int>>) {
+  claim never panics
   claim if succeeds { table.item_count() == (old table).item_count() + 1 }
   claim if (old table).numbering.has_cell(members) {
     table.cell_of(members) == (old table).cell_of(members)
@@ -142,6 +144,7 @@ proof fn survivors_are_renumbered(
 
 // Removing an item loses no value but its own, and gives none to the wrong items.
 pub fn removal_loses_nothing_else(edit table: Table<Int>, item: Int, gap: Gap, members: [Int]) {
+  claim never panics
   claim if succeeds and (old table).numbering.has_cell(members) and not members.has(item) {
     has_renumbered(table, members, item, gap, (old table).get(members))
   }
@@ -159,6 +162,7 @@ pub fn removal_loses_nothing_else(edit table: Table<Int>, item: Int, gap: Gap, m
 
 // After a swap, members have the value that they'd have had with the two items exchanged.
 pub fn swap_then_get(edit table: Table<Int>, a: Int, b: Int, members: [Int]) {
+  claim never panics
   claim if succeeds and table.numbering.has_cell(members) {
     table.get(members) == (old table).get(members.map(item => if item == a {
       b
@@ -203,6 +207,7 @@ pub fn merge_loses_nothing_else(
   answers: MergeAnswers,
   members: [Int],
 ) {
+  claim never panics
   spec is_bystander =
     (old table).numbering.has_cell(members) and not members.has(kept) and not members.has(dropped)
   claim if succeeds and is_bystander {
@@ -324,8 +329,11 @@ proof fn pair_has_two_values(table: Table<Int>, kept: Int, dropped: Int, other: 
 }
 
 // An imported table gives back the square's values, from both sides of the diagonal.
+// `lower_triangle` panics if that would be over 2^56 cells. No such square fits in memory, but a
+// proof can't know that.
 pub fn import_then_get(rows: [List<Int>], diagonal: Diagonal, row: Size, column: Size) -> Int? {
   require row < rows.size, column < rows.size
+  claim never panics except [pairtable.lower_triangle]
   claim if succeeds {
     result
       == if row == column and diagonal is :drop_diagonal { none } else { some(rows[row][column]) }
@@ -466,12 +474,45 @@ spec fn cells_with(numbering: Numbering, item: Int, end: Int) -> [Int] {
   cells_with(numbering, item, end - 1) + if numbering.holds(end - 1, item) { [end - 1] } else { [] }
 }
 
-// These calls give the generic functions a type and a closure to be proved for.
+// These calls give the generic functions a type and a closure to be proved for. They also rule out
+// panics, which the other claims say nothing about.
 
-pub fn read_row(table: Table<Int>, others: [Int]) -> List<Int?> { table.row(others) }
-pub fn put_in_order(edit table: Table<Int>, order: [Int]) { table.reorder(order) }
+pub fn make_and_read(
+  shape: Shape,
+  item_count: Size,
+  take cells: List<Int>,
+  members: [Int],
+  cell: Int,
+) {
+  claim never panics
+
+  _ = Table<Int>.new(shape)
+  _ = Table.filled(shape, item_count, 0) catch _ {}
+  table = Table.from_cells(shape, item_count, cells)
+  _ = (table.get(members), table.get_cell(cell), table.members_of(cell), table.cell_of(members))
+}
+
+pub fn take_subset(table: Table<Int>, items: [Int]) -> Table<Int> {
+  claim never panics
+
+  table.subset(items)
+}
+
+pub fn read_row(table: Table<Int>, others: [Int]) -> List<Int?> {
+  claim never panics
+
+  table.row(others)
+}
+
+pub fn put_in_order(edit table: Table<Int>, order: [Int]) {
+  claim never panics
+
+  table.reorder(order)
+}
 
 pub fn fill_or_refuse(shape: Shape, item_count: Size, answers: Answers<List<Int>>) -> Table<Int> {
+  claim never panics
+
   Table.filled_by(shape, item_count, group => answers.get(group) else fail Refused {})
 }
 
@@ -480,7 +521,16 @@ pub fn reconcile_or_refuse(
   diagonal: Diagonal,
   answers: Answers<(Mismatch, Int, Int)>,
 ) -> Table<Int> {
+  claim never panics except [pairtable.lower_triangle]
+
   Table.from_square_reconciled(rows, diagonal, (mismatch, above, below) => {
     answers.get((mismatch, above, below)) else fail Refused {}
   })
+}
+
+pub fn visit_all(table: Table<Int>, item: Int, answers: Answers<List<Int>>) {
+  claim never panics
+
+  table.each((members, _) => if not answers.has(members) { fail Refused {} })
+  table.each_with(item, (members, _) => if not answers.has(members) { fail Refused {} })
 }

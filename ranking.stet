@@ -204,6 +204,18 @@ pub proof fn counts_grow(fewer: Int, more: Int, size: Int, step: Step) {
   claim group_count(fewer, size, step) <= group_count(more, size, step)
 }
 
+// So a table that fits in memory always has a number for one more item.
+pub proof fn cells_limit_items(items: Int, size: Int, step: Step) {
+  require size >= 1
+  decreases max(items, 0) + size
+  claim items < group_count(items, size, step) + size
+
+  if items >= size {
+    cells_limit_items(items - 1, size, step)
+    if size > 1 { cells_limit_items(items - step, size - 1, step) }
+  }
+}
+
 pub proof fn rank_is_in_range(group: [Int], items: Int, step: Step) {
   require is_group(group, items, step)
   decreases group.size

@@ -44,7 +44,6 @@ pub fn Table.merge_items<T: Owned + Copy, E>(
   spec before = self
   spec changes = merged
   for done, (cell, value) in take merged {
-    invariant @numbering == before.numbering and @cells.size == before.cells.size
     invariant every at, stored in @cells {
       if changes[..done].any(change => change.0 == at) {
         before.is_merged_value(stored, at, kept, dropped, rule)

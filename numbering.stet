@@ -317,5 +317,4 @@ internal proof fn ordering_reaches_cell(numbering: Numbering, members: [Int], ce
   group = numbering.group_at(cell)
   permutation_transitive(members.sorted(), members, group)
   prove group.sorted() == group
-  prove members.sorted() == group.sorted()
 }

@@ -259,14 +259,15 @@ pub fn Table.swap_items(edit self, a: Int, b: Int) fails Problem {
   proof visits_swap_every_pair(layout, a, b)
   var mirror = List<Int>()
   @numbering.each_with(a, (done, cell, members) => {
-    invariant @numbering == layout and @cells.size == before.size
     invariant every at, value in @cells {
       identical(some(value), before.get(swapped_from(layout, at, a, b, done)))
     }
 
     proof visit_swaps_one_pair(layout, cell, a, b, done)
+
+    // The lemmas count members by `count_of`.
     prove members.count(member => member == a) == members.count_of(a)
-    prove members.count(member => member == b) == members.count_of(b)
+      and members.count(member => member == b) == members.count_of(b)
 
     // Of a group and its mirror image, only one passes this test, so they aren't swapped back.
     if members.count(member => member == a) > members.count(member => member == b) {
@@ -337,12 +338,13 @@ fn move_to_end<T: Owned>(edit cells: [T], layout: Numbering, item: Size) {
   claim is_closed_up(cells, old cells, layout, item, cells.size)
 
   spec before = cells
-  proof item_cells_have_own_places(layout, item, layout.cell_count)
   var passed = 0, next = 0
   layout.each_with(item, (done, cell, _) => {
     invariant passed == done and done == layout.count_with(item, next) and 0 <= next <= cells.size
-    invariant next == 0 or layout.holds(next - 1, item)
     invariant is_closed_up(cells, before, layout, item, next)
+
+    // `next` is just past the last of the item's cells that was visited.
+    invariant next == 0 or layout.holds(next - 1, item)
 
     proof no_cell_is_between(layout, item, next, cell)
     move_down(edit cells, next, cell, done)
@@ -360,11 +362,7 @@ fn move_down<T: Owned>(edit cells: [T], start: Int, end: Int, distance: Int) {
   claim is_moved_down(cells, old cells, start, end, distance)
 
   if distance == 0 { return }
-  for cell in start..end {
-    invariant is_moved_down(cells, old cells, start, cell, distance)
-
-    cells.swap(cell - distance, cell)
-  }
+  for cell in start..end { cells.swap(cell - distance, cell) }
 }
 
 // Whether each cell has the value that the whole table has for the items that it stands for.

@@ -95,10 +95,11 @@ pub proof fn subsets_keep_values(
     sorted_items = members.sorted().map(member => items[member])
     named_items = members.map(member => items[member])
     members_come_back(part.numbering, members, cell)
-    prove part.get(members) == some(part.cells[cell])
 
     // The cell holds the whole table's value for one ordering of the same items.
     prove whole.get(sorted_items) == some(part.cells[cell])
+
+    // The order that they were named in is another.
     prove is_permutation(sorted_items, named_items) by {
       permutation_map(members.sorted(), members, member => items[member])
     }
@@ -179,15 +180,12 @@ pub fn swap_then_get(edit table: Table<Int>, a: Int, b: Int, members: [Int]) {
     order = range_list(0, table.item_count()).swapped(a, b)
     group = table.numbering.group_at(cell)
     cell_has_its_members(table.numbering, members, cell)
-    permutation_map(group, members, item => order[item])
     order_is_ignored(
       before.numbering,
       group.map(item => order[item]),
       members.map(item => order[item]),
     )
     prove before.get(group.map(item => order[item])) == some(table.cells[cell])
-    prove members.map(item => order[item])
-      == members.map(item => if item == a { b } else if item == b { a } else { item })
   }
 }
 
@@ -251,7 +249,6 @@ proof fn survivor_keeps_its_cell(
   if after.find_cell(renumbered) is some(cell) and before.find_cell(members) is some(was) {
     cell_has_its_members(after, renumbered, cell)
     cell_has_its_members(before, members, was)
-    permutation_map(after.group_at(cell), renumbered, item => items[item])
     order_is_ignored(before, after.group_at(cell).map(item => items[item]), members)
   }
 }

@@ -42,6 +42,8 @@ proof fn highest_member_decides(a: [Int], b: [Int], items: Int, step: Step) {
 
   last = a.size - 1
   rank_is_in_range(a, a[last] + 1, step)
+
+  // b comes after every group whose members are all below its highest, and a is one of those.
   if a[last] < b[last] { counts_grow(a[last] + 1, b[last], a.size, step) }
 }
 
@@ -59,6 +61,8 @@ proof fn new_member_keeps_order(a: [Int], b: [Int], item: Int, items: Int, step:
     } else {
       member_can_be_put_in(a, item, items, step)
       member_can_be_put_in(b, item, items, step)
+
+      // b's highest member stays above both a's and the item.
       highest_member_decides(with_member(a, item, step), with_member(b, item, step), items, step)
     }
   }
@@ -210,7 +214,6 @@ proof fn skipping_keeps_order(a: [Int], b: [Int], item: Int, items: Int, step: S
   claim exact_rank(skipping(a, item), step) < exact_rank(skipping(b, item), step)
 
   last = a.size - 1
-  highest_member_decides(b, a, items, step)
   if a[last] == b[last] {
     skipping_keeps_order(a[..last], b[..last], item, items, step)
     prove skipping(a, item)[..last] == skipping(a[..last], item)
@@ -283,7 +286,6 @@ internal proof fn other_cells_close_up(
 
   cells = numbering.other_cells(item)
   group = skipping(shrunk.group_at(cell), item)
-  unfold shrunk.group_at(cell)
   other_cells_are_complete(numbering, item)
   cells_are_counted(numbering, cells, item, false, cells[cell])
   cell_has_one_group(numbering, group, cells[cell])

@@ -47,9 +47,6 @@ proof fn one_more_moves_over(
     mix[at] == kept,
     kept != dropped
   claim has_moved_over(mix.with_item_at(at, dropped), group, kept, dropped, count + 1)
-
-  unfold has_moved_over(mix, group, kept, dropped, count)
-  unfold has_moved_over(mix.with_item_at(at, dropped), group, kept, dropped, count + 1)
 }
 
 proof fn count_among_others(group: [Int], item: Int, member: Int) {
@@ -87,11 +84,8 @@ pub proof fn mixes_have_cells(layout: Numbering, cell: Int, kept: Int, dropped: 
     and found == mix_cell(layout, cell, kept, dropped, count)
 
   group = layout.group_at(cell)
-  others = others_in(layout, cell, kept)
   count_among_others(group, kept, kept)
-  prove layout.shape.has_repeats or (group.count_of(kept) == 1 and are_distinct(others))
   prove layout.has_cell(mix_of(layout, cell, kept, dropped, count))
-  unfold mix_cell(layout, cell, kept, dropped, count)
 }
 
 // The order of a mix's members doesn't matter.
@@ -116,9 +110,7 @@ proof fn mix_has_one_cell(
   cell_has_its_members(layout, plain, found)
   unfold has_moved_over(mix, group, kept, dropped, count)
   count_among_others(group, kept, kept)
-  prove count <= group.count_of(kept) by { prove mix.count_of(kept) >= 0 }
   prove every member in mix + plain { mix.count_of(member) == plain.count_of(member) } by {
-    count_among_others(group, kept, member)
     count_among_repeats(group.count_of(kept), kept, dropped, count, member)
   }
 

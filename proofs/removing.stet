@@ -53,31 +53,9 @@ proof fn no_cell_is_between(layout: Numbering, item: Int, start: Int, end: Int) 
       or cell - layout.count_with(item, cell) < start - layout.count_with(item, start)
   }
 
-  item_cells_have_own_places(layout, item, start)
-  item_cells_have_own_places(layout, item, end)
-  prove every cell in 0..start + 1 {
-    layout.count_with(item, cell) <= layout.count_with(item, start)
-  }
-
   prove start <= end by {
     if end < start { item_cells_have_own_places(layout, item, start - 1) }
   }
-
-  prove every cell in start..end + 1 {
-    layout.count_with(item, cell) >= layout.count_with(item, start)
-  }
-
-  other_cells_stay_apart(layout, item, start)
-}
-
-proof fn other_cells_stay_apart(layout: Numbering, item: Int, end: Int) {
-  decreases max(end, 0)
-  claim every cell in 0..end {
-    layout.holds(cell, item)
-      or cell - layout.count_with(item, cell) < end - layout.count_with(item, end)
-  }
-
-  if end > 0 { other_cells_stay_apart(layout, item, end - 1) }
 }
 
 proof fn closing_up_keeps_values<T: Owned>(after: Table<T>, before: Table<T>, item: Int) {
@@ -125,7 +103,6 @@ proof fn dropping_last_keeps_values<T: Owned>(
   } by {
     group = after.numbering.group_at(cell)
     cell_has_one_group(swapped.numbering, group, cell)
-    prove identical(value, swapped.cells[cell])
     prove group.map(member => items[member]) == group.map(member => order[member])
   }
 }

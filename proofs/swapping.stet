@@ -44,8 +44,6 @@ proof fn mirror_has_a_cell(layout: Numbering, cell: Int, a: Int, b: Int) {
   claim layout.find_cell(image) is some(found) and found == mirror
   claim 0 <= mirror < layout.cell_count and is_permutation(layout.group_at(mirror), image)
 
-  prove layout.has_cell(image)
-  unfold mirror_cell(layout, cell, a, b)
   cell_has_its_members(layout, image, mirror)
 }
 
@@ -77,6 +75,8 @@ proof fn mirrors_pair_up(layout: Numbering, cell: Int, a: Int, b: Int) {
 
   mirror_exchanges_counts(group, a, b, a)
   mirror_exchanges_counts(group, a, b, b)
+
+  // Sorting the image changes neither count.
   permutation_count_of(layout.group_at(mirror), image, a)
   permutation_count_of(layout.group_at(mirror), image, b)
   if surplus(layout, cell, a, b) == 0 {
@@ -99,8 +99,6 @@ proof fn visits_swap_every_pair(layout: Numbering, a: Int, b: Int) {
   } by {
     mirrors_pair_up(layout, cell, a, b)
     item_cells_have_own_places(layout, a, layout.cell_count)
-    unfold swapped_from(layout, cell, a, b, 0)
-    unfold swapped_from(layout, cell, a, b, count)
   }
 }
 
@@ -123,10 +121,6 @@ proof fn visit_swaps_one_pair(layout: Numbering, cell: Int, a: Int, b: Int, done
     mirrors_pair_up(layout, cell, a, b)
     mirrors_pair_up(layout, at, a, b)
     item_cells_have_own_places(layout, a, layout.cell_count)
-    unfold swapped_from(layout, at, a, b, done + 1)
-    unfold swapped_from(layout, at, a, b, done)
-    unfold swapped_from(layout, cell, a, b, done)
-    unfold swapped_from(layout, mirror, a, b, done)
   }
 }
 
@@ -144,7 +138,6 @@ proof fn mirrors_make_a_swap<T: Owned>(after: Table<T>, before: Table<T>, a: Int
   prove every cell, value in after.cells {
     identical(some(value), before.get(layout.group_at(cell).map(member => items[member])))
   } by {
-    mirror_has_a_cell(layout, cell, a, b)
     prove layout.group_at(cell).map(member => items[member])
       == layout.group_at(cell).map(member => mirrored(member, a, b))
   }

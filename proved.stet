@@ -326,11 +326,8 @@ proof fn pair_has_two_values(table: Table<Int>, kept: Int, dropped: Int, other: 
 }
 
 // An imported table gives back the square's values, from both sides of the diagonal.
-// `lower_triangle` panics if that would be over 2^56 cells. No such square fits in memory, but a
-// proof can't know that.
 pub fn import_then_get(rows: [List<Int>], diagonal: Diagonal, row: Size, column: Size) -> Int? {
   require row < rows.size, column < rows.size
-  claim never panics except [pairtable.lower_triangle]
   claim if succeeds {
     result
       == if row == column and diagonal is :drop_diagonal { none } else { some(rows[row][column]) }
@@ -513,6 +510,14 @@ pub fn fill_or_refuse(shape: Shape, item_count: Size, answers: Answers<List<Int>
   Table.filled_by(shape, item_count, group => answers.get(group) else fail Refused {})
 }
 
+// `lower_triangle` panics if the table would have over 2^56 cells. No such square fits in memory,
+// but a proof can't know that.
+pub fn import_or_refuse(rows: [List<Int>], diagonal: Diagonal) -> Table<Int> {
+  claim never panics except [pairtable.lower_triangle]
+
+  Table.from_square(rows, diagonal)
+}
+
 pub fn reconcile_or_refuse(
   rows: [List<Int>],
   diagonal: Diagonal,
@@ -525,9 +530,14 @@ pub fn reconcile_or_refuse(
   })
 }
 
-pub fn visit_all(table: Table<Int>, item: Int, answers: Answers<List<Int>>) {
+pub fn visit_all(table: Table<Int>, answers: Answers<List<Int>>) {
   claim never panics
 
   table.each((members, _) => if not answers.has(members) { fail Refused {} })
+}
+
+pub fn visit_item(table: Table<Int>, item: Int, answers: Answers<List<Int>>) {
+  claim never panics
+
   table.each_with(item, (members, _) => if not answers.has(members) { fail Refused {} })
 }

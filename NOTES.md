@@ -13,6 +13,7 @@
 4. After I remove, reorder, extract or merge items, each value still belongs to the same items, unless my merge rule replaced it.
 5. A square that isn't symmetric is refused at its first mismatched pair, unless I say how to reconcile it.
 6. A change that's refused, or whose callback fails, leaves my table as it was.
+7. My callback is called once for each cell that needs it, in order. If it fails, it isn't called again, and I get its failure.
 
 ## Other rules
 - Cells are ordered by their highest member, then by their next highest, and so on. For pairs, that's the rows of the lower triangle. Callers may have saved `cells`, so this order mustn't change.

@@ -55,13 +55,27 @@ A table's shape is `pairs`, `triples`, `pairs_with_repeats`, `triples_with_repea
 - **Speed.** For 10,000 items, which is 50 million pairs, filling or importing took about 0.3 s, a removal 0.05 s, reordering 2 s, and merging them all into one with `:move_last` 3 s.
 
 ## What's proved
-These hold for every group size, with or without repeats. They're proved for tables of Int, and those with a callback for the sample ones in proved.stet.
+These hold for every group size and number of items, with or without repeats.
 - Every ordering of the same members reaches the same cell, and no other members do.
-- Cell numbers have no gaps, and each converts back to its members. `find_cell` and `members_of` never panic.
+- Cell numbers have no gaps, and each converts back to its members.
 - A value that's set is read back, and no other value changes. A row has the values that `get` returns.
-- Adding an item leaves every cell's number and value as they were. New cells get the callback's values.
-- A subset or a new order gives each group the value that its items had.
+- `filled_by` stores the callback's value in each cell. Adding an item does so in the new cells, and leaves every other cell's number and value as they were.
+- After a subset, a new order, a swap or a removal, each group has the value that its items had. A removal loses only the removed item's cells, whichever way it fills the gap.
+- After a merge, each of the merged item's cells has what your rule returns for the `others` and `values` that are described above. Every other group has the value that its items had, and the number that's returned is the merged item's.
+- `filled_by`, `add_item`, `each` and `each_with` call their callback once for each of their cells, in cell order, with its members. The last two also pass its value. If the callback fails, they fail, and don't call it again.
 - A symmetric square is imported with all its values, apart from a diagonal that you drop. Any other fails at its first mismatch, reading row by row. If you reconcile it, the mismatched cells get your values and the rest get the square's.
-- A change that fails leaves the table as it was.
+- A call fails only if its input is invalid, there would be over 2^56 cells, or your callback fails for a cell that's needed. A change that fails leaves the table as it was.
+- A Table's calls don't panic, apart from an import of a square that's too large for any memory. Nor do a Numbering's `find_cell` and `members_of`.
 
-The values that are left by `remove_item`, `swap_items` and `merge_items` are only tested, as are the cells that `each` and `each_with` visit, which `Problem` a refusal gives, and that a call with a callback accepts all valid input. The tests compare them with a plain model, on small tables with groups of up to four and on generated histories, and check tables of millions of cells. Other indexes and sums are checked at run time, and a table that doesn't fit in memory ends the program.
+### Where the proofs stop
+- They're for tables of Int. The code is the same for other types, and a few of those are tested.
+- They're for any callback that doesn't panic, and gives the same arguments the same answer. Callbacks that count their calls are tested.
+- Only `find_cell` and `members_of` are proved to finish, and a table that doesn't fit in memory ends the program. Speed is only measured.
+- `stet prove` lists twelve lines as "Not proved, since this program doesn't build their code". The programs that it means are the demo and the script in test/, which don't use every call. The lines are proof steps, and the same run proves them for proved.stet, and fails if one is false. `stet prove proved.stet` checks just the package, and lists none.
+
+### What's only tested
+- That a merge's rule and `reconcile` are called once for each cell that needs them, in order, and not after a failure.
+- Which `Problem` a refusal gives, which row `NotSquare` names, and the text of each failure.
+- Changing a value in place through `get` or `get_cell`.
+
+The tests also compare the package with a plain model, on small tables with groups of up to four, on a few with groups of up to 17 or thousands of cells, and on generated histories. A script checks tables of millions of cells. Indexes and sums that the compiler doesn't prove in your build are checked at run time.

@@ -1,4 +1,6 @@
-import pairtable { Miscount, Numbering, Problem, Shape, pairs, pairs_with_repeats, triples }
+import pairtable {
+  Miscount, Numbering, Problem, Shape, pairs, pairs_with_repeats, triples, triples_with_repeats,
+}
 import ./model { all_groups, all_lists, small_shapes }
 
 test "pairs are numbered down the rows of the lower triangle" {
@@ -7,6 +9,16 @@ test "pairs are numbered down the rows of the lower triangle" {
 
   diagonal = Numbering.new(pairs_with_repeats, 4)
   expect [[0, 0], [1, 0], [1, 1], [2, 0]].map(pair => diagonal.cell_of(pair)) == [0, 1, 2, 3]
+}
+
+test "triples are numbered by their highest member, and then by their next highest" {
+  numbering = Numbering.new(triples, 4)
+  expect [[2, 1, 0], [3, 1, 0], [3, 2, 0], [3, 2, 1]].map(triple => numbering.cell_of(triple))
+    == [0, 1, 2, 3]
+
+  repeating = Numbering.new(triples_with_repeats, 2)
+  expect [[0, 0, 0], [1, 0, 0], [1, 1, 0], [1, 1, 1]].map(triple => repeating.cell_of(triple))
+    == [0, 1, 2, 3]
 }
 
 test "every ordering of a group has the group's place in a list of them all" {

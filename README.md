@@ -58,7 +58,8 @@ A table's shape is `pairs`, `triples`, `pairs_with_repeats`, `triples_with_repea
 These hold for every group size and number of items, with or without repeats.
 - Every ordering of the same members reaches the same cell, and no other members do.
 - Cell numbers have no gaps, and each converts back to its members.
-- A value that's set is read back, and no other value changes. A row has the values that `get` returns.
+- A value that's set, or replaced through `get` or `get_cell`, is read back, and no other value changes. A row has the values that `get` returns.
+- `get`, `get_cell` and `members_of` return none just when there's no such cell.
 - `filled_by` stores the callback's value in each cell. Adding an item does so in the new cells, and leaves every other cell's number and value as they were.
 - After a subset, a new order, a swap or a removal, each group has the value that its items had. A removal loses only the removed item's cells, whichever way it fills the gap.
 - After a merge, each of the merged item's cells has what your rule returns for the `others` and `values` that are described above. Every other group has the value that its items had, and the number that's returned is the merged item's.
@@ -76,6 +77,5 @@ These hold for every group size and number of items, with or without repeats.
 ### What's only tested
 - That a merge's rule and `reconcile` are called once for each cell that needs them, in order, and not after a failure.
 - Which `Problem` a refusal gives, which row `NotSquare` names, and the text of each failure.
-- Changing a value in place through `get` or `get_cell`.
 
 The tests also compare the package with a plain model, on small tables with groups of up to four, on a few with groups of up to 17 or thousands of cells, and on generated histories. A script checks tables of millions of cells. Indexes and sums that the compiler doesn't prove in your build are checked at run time.

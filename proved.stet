@@ -55,6 +55,14 @@ pub proof fn numbers_reach_values(table: Table<Int>, members: [Int], cell: Size)
   members_come_back(table.numbering, members, cell)
 }
 
+// A table has something to read for its own members and cell numbers, and for no others.
+pub proof fn only_cells_are_read(table: Table<Int>, members: [Int], cell: Int) {
+  claim (table.get(members) is not none) == table.numbering.has_cell(members)
+  claim (table.cell_of(members) succeeds) == table.numbering.has_cell(members)
+  claim (table.get_cell(cell) is not none) == (0 <= cell < table.cells.size)
+  claim (table.members_of(cell) is not none) == (0 <= cell < table.cells.size)
+}
+
 // A value that's set is read back by every ordering of its members, and by no other members.
 pub fn set_then_get(edit table: Table<Int>, members: [Int], value: Int, other: [Int]) {
   claim never panics
@@ -67,6 +75,32 @@ pub fn set_then_get(edit table: Table<Int>, members: [Int], value: Int, other: [
   proof if table.numbering.find_cell(other) == table.numbering.find_cell(members) {
     cells_are_not_shared(table.numbering, other, members)
   }
+}
+
+// Changing a value in place through `get` changes the members' cell, and nothing else.
+pub fn edit_by_members(edit table: Table<Int>, members: [Int], value: Int) {
+  claim table.numbering == old table.numbering
+  claim table.cells
+    == if table.numbering.find_cell(members) is some(cell) {
+      (old table.cells).with_item_at(cell, value)
+    } else {
+      old table.cells
+    }
+
+  if edit table.get(members) is some(stored) { stored = value }
+}
+
+// The same goes for `get_cell`.
+pub fn edit_by_number(edit table: Table<Int>, cell: Int, value: Int) {
+  claim table.numbering == old table.numbering
+  claim table.cells
+    == if 0 <= cell < table.cells.size {
+      (old table.cells).with_item_at(cell, value)
+    } else {
+      old table.cells
+    }
+
+  if edit table.get_cell(cell) is some(stored) { stored = value }
 }
 
 // Adding an item leaves every group with the cell number and the value that it had.

@@ -26,6 +26,12 @@ test "members without a cell can't be read or set" {
   expect distances == Table.filled(pairs, 3, 1)
 }
 
+test "a number that isn't a cell's has no value and no members" {
+  distances = Table.filled(pairs, 3, 1)
+  cell = each(Int.min_value(), -2, -1, 3, 4, Int.max_value())
+  expect distances.get_cell(cell) is none and distances.members_of(cell) is none
+}
+
 test "a table is made from its cells only if there are the right number" {
   distances = Table<Int>.from_cells(pairs, 3, [5, 6, 7])
   expect distances.get([1, 2]) == 7

@@ -66,7 +66,7 @@ These hold for every group size and number of items, with or without repeats.
 - `filled_by`, `add_item`, `each` and `each_with` call their callback once for each of their cells, in cell order, with its members. The last two also pass its value. If the callback fails, they fail, and don't call it again.
 - A symmetric square is imported with all its values, apart from a diagonal that you drop. Any other fails at its first mismatch, reading row by row. If you reconcile it, the mismatched cells get your values and the rest get the square's.
 - A call fails only if its input is invalid, there would be over 2^56 cells, or your callback fails for a cell that's needed. A change that fails leaves the table as it was.
-- A Table's calls don't panic, apart from an import of a square that's too large for any memory. Nor do a Numbering's `find_cell` and `members_of`.
+- A Table's calls don't panic, apart from an import of over 2^28 rows, which no memory could hold. Nor do a Numbering's `find_cell` and `members_of`.
 
 ### Where the proofs stop
 - They're for tables of Int. The code is the same for other types, and a few of those are tested.

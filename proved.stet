@@ -544,10 +544,13 @@ pub fn fill_or_refuse(shape: Shape, item_count: Size, answers: Answers<List<Int>
   Table.filled_by(shape, item_count, group => answers.get(group) else fail Refused {})
 }
 
-// `lower_triangle` panics if the table would have over 2^56 cells. No such square fits in memory,
-// but a proof can't know that.
+// An import panics if the table would have over 2^56 cells. That takes more rows than this, and no
+// such square fits in memory, but a proof can't know that.
+const max_rows = 1 << 28
+
 pub fn import_or_refuse(rows: [List<Int>], diagonal: Diagonal) -> Table<Int> {
-  claim never panics except [pairtable.lower_triangle]
+  require rows.size <= max_rows
+  claim never panics
 
   Table.from_square(rows, diagonal)
 }
@@ -557,7 +560,8 @@ pub fn reconcile_or_refuse(
   diagonal: Diagonal,
   answers: Answers<(Mismatch, Int, Int)>,
 ) -> Table<Int> {
-  claim never panics except [pairtable.lower_triangle]
+  require rows.size <= max_rows
+  claim never panics
 
   Table.from_square_reconciled(rows, diagonal, (mismatch, above, below) => {
     answers.get((mismatch, above, below)) else fail Refused {}

@@ -59,7 +59,10 @@ pub fn Table.from_square_reconciled<T: Owned + Copy + Equal, E>(
 ) -> Table<T> fails NotSquare | E {
   claim succeeds == can_reconcile_before(rows, rows.size, 0, reconcile)
   claim if succeeds { is_square(rows) and result.item_count() == rows.size }
-  claim if succeeds { result.shape().has_repeats == (diagonal is :keep_diagonal) }
+  claim if succeeds {
+    result.shape() == Shape { group_size: 2, has_repeats: diagonal is :keep_diagonal }
+  }
+
   claim if succeeds { result.is_reconciled_before(rows, rows.size, 0, reconcile) }
 
   check_square(rows)

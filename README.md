@@ -66,6 +66,7 @@ These hold for every group size and number of items, with or without repeats.
 - `filled_by`, `add_item`, `each` and `each_with` call their callback once for each of their cells, in cell order, with its members. The last two also pass its value. If the callback fails, they fail, and don't call it again.
 - A symmetric square is imported with all its values, apart from a diagonal that you drop. Any other fails at its first mismatch, reading row by row. If you reconcile it, the mismatched cells get your values and the rest get the square's.
 - A call fails only if its input is invalid, there would be over 2^56 cells, or your callback fails for a cell that's needed. A change that fails leaves the table as it was.
+- A refusal's `Problem` is true of your input, and `NotSquare` describes the first row of the wrong size.
 - A Table's calls don't panic, apart from an import of over 2^28 rows, which no memory could hold. Nor do a Numbering's `find_cell` and `members_of`.
 
 ### Where the proofs stop
@@ -76,6 +77,6 @@ These hold for every group size and number of items, with or without repeats.
 
 ### What's only tested
 - That a merge's rule and `reconcile` are called once for each cell that needs them, in order, and not after a failure.
-- Which `Problem` a refusal gives, which row `NotSquare` names, and the text of each failure.
+- That a callback's failure reaches you unchanged, which `Problem` you get when several are true, and the text of each failure.
 
 The tests also compare the package with a plain model, on small tables with groups of up to four, on a few with groups of up to 17 or thousands of cells, and on generated histories. A script checks tables of millions of cells. Indexes and sums that the compiler doesn't prove in your build are checked at run time.

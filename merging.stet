@@ -26,6 +26,10 @@ pub fn Table.merge_items<T: Owned + Copy, E>(
         (old self).can_merge_cell(cell, kept, dropped, rule)
       })
 
+  claim if fails Problem(problem) {
+    @numbering.is_problem_with(problem, [kept, dropped], 2, may_repeat: false)
+  }
+
   claim if succeeds {
     @shape() == (old self).shape()
       and @item_count() == (old self).item_count() - 1

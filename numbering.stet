@@ -45,7 +45,11 @@ Numbering is Equal
 
 pub fn Numbering.new(shape: Shape, item_count: Size) -> Numbering fails Problem {
   claim fails == (group_count(item_count, shape.group_size, shape.step()) > 1 << 56)
-  claim if succeeds { result.shape == shape and result.item_count == item_count }
+  claim if succeeds {
+    result.shape == shape and result.item_count == item_count
+  } else {
+    fails :too_many_cells
+  }
 
   cell_count = count_groups(item_count, shape.group_size, shape.step()) else fail :too_many_cells
   Numbering { shape, item_count, cell_count }
@@ -65,6 +69,23 @@ pub spec fn Numbering.has_cell(self, members: [Int]) -> Bool {
 pub spec fn are_distinct(items: [Int]) -> Bool {
   every j in 0..items.size {
     every i in 0..j { items[i] != items[j] }
+  }
+}
+
+// Whether a problem is true of a list that should name `count` items.
+pub spec fn Numbering.is_problem_with(
+  self,
+  problem: Problem,
+  items: [Int],
+  count: Int,
+  may_repeat: Bool,
+) -> Bool {
+  match problem {
+    :wrong_count(miscount) =>
+      items.size != count and miscount.expected == count and miscount.given == items.size
+    :no_such_item(item) => items.has(item) and not 0 <= item < @item_count
+    :repeated_item(item) => not may_repeat and items.count_of(item) > 1
+    :too_many_cells => false
   }
 }
 
@@ -134,6 +155,9 @@ fn Numbering.find_group(self, members: [Int]) -> Size? {
 pub inline fn Numbering.cell_of(self, members: [Int]) -> Size fails Problem {
   claim succeeds == @has_cell(members)
   claim if succeeds { @find_cell(members) == result }
+  claim if fails Problem(problem) {
+    @is_problem_with(problem, members, @shape.group_size, @shape.has_repeats)
+  }
 
   if @find_cell(members) is some(cell) { return cell }
   @check_items(members, @shape.group_size, @shape.has_repeats)
@@ -260,6 +284,7 @@ internal fn Numbering.values_from<T: Owned, E>(
 
 internal fn Numbering.check_item(self, item: Int) -> Size fails Problem {
   claim if 0 <= item < @item_count { succeeds and result == item } else { fails }
+  claim if fails Problem(problem) { problem == :no_such_item(item) }
 
   if not 0 <= item < @item_count { fail :no_such_item(item) }
   item
@@ -271,6 +296,7 @@ internal fn Numbering.check_items(self, items: [Int], count: Size, may_repeat: B
     == (items.size == count
       and (every item in items { 0 <= item < @item_count })
       and (may_repeat or are_distinct(items)))
+  claim if fails Problem(problem) { @is_problem_with(problem, items, count, may_repeat) }
 
   if items.size != count {
     fail :wrong_count(Miscount { expected: count, given: items.size })
@@ -282,6 +308,7 @@ internal fn Numbering.check_items(self, items: [Int], count: Size, may_repeat: B
 
 fn first_repeat(items: [Int]) -> Int? {
   claim (result is none) == are_distinct(items)
+  claim if result is some(item) { items.count_of(item) > 1 }
 
   var seen = Set<Int>()
   for at, item in items {

@@ -39,6 +39,7 @@ pub fn Table.new(shape: Shape) -> Table<T> {
 pub fn Table.filled<T: Owned + Copy>(shape: Shape, item_count: Size, value: T) -> Table<T>
     fails Problem {
   claim fails == (Numbering.new(shape, item_count) fails _)
+  claim if fails { fails :too_many_cells }
   claim if succeeds {
     result.shape() == shape
       and result.item_count() == item_count
@@ -59,6 +60,10 @@ pub fn Table.filled_by<T: Owned, E>(
   claim succeeds
     == (Numbering.new(shape, item_count) returns made
       and every cell in 0..made.cell_count { value_of(made.group_at(cell)) succeeds })
+  claim if fails Problem(problem) {
+    problem is :too_many_cells and Numbering.new(shape, item_count) fails _
+  }
+
   claim if succeeds {
     result.shape() == shape and result.item_count() == item_count
   }
@@ -78,6 +83,14 @@ pub fn Table.from_cells(shape: Shape, item_count: Size, take cells: List<T>) -> 
     fails Problem {
   claim succeeds
     == (Numbering.new(shape, item_count) returns made and made.cell_count == old cells.size)
+  claim if fails Problem(problem) {
+    if Numbering.new(shape, item_count) returns made {
+      problem == :wrong_count(Miscount { expected: made.cell_count, given: old cells.size })
+    } else {
+      problem is :too_many_cells
+    }
+  }
+
   claim if succeeds {
     result.shape() == shape
       and result.item_count() == item_count
@@ -96,7 +109,13 @@ pub fn Table.shape(self) -> Shape { @numbering.shape }
 pub fn Table.item_count(self) -> Size { @numbering.item_count }
 
 // Returns the number of the members' cell, or fails with the reason that they don't have one.
-pub fn Table.cell_of(self, members: [Int]) -> Size fails Problem { @numbering.cell_of(members) }
+pub fn Table.cell_of(self, members: [Int]) -> Size fails Problem {
+  claim if fails Problem(problem) {
+    @numbering.is_problem_with(problem, members, @shape().group_size, @shape().has_repeats)
+  }
+
+  @numbering.cell_of(members)
+}
 
 // Returns a cell's members in ascending order, or none if there's no such cell.
 pub fn Table.members_of(self, cell: Int) -> List<Int>? { @numbering.members_of(cell) }
@@ -111,6 +130,10 @@ pub fn Table.get_cell(self, cell: Int) -> edit T? { @cells.get(cell) }
 // Replaces the members' value, or fails if they don't have a cell.
 pub fn Table.set(edit self, members: [Int], take value: T) fails Problem {
   claim succeeds == @numbering.has_cell(members)
+  claim if fails Problem(problem) {
+    @numbering.is_problem_with(problem, members, @shape().group_size, @shape().has_repeats)
+  }
+
   claim @numbering == old @numbering
   claim if succeeds {
     identical(@cells, (old @cells).with_item_at(@cell_of(members), old value))
@@ -129,6 +152,10 @@ pub fn Table.each<T: Owned, E>(self, visit: fn([Int], T) fails E) fails E {
 // Like `each`, for just the cells that hold an item.
 pub fn Table.each_with<T: Owned, E>(self, item: Int, visit: fn([Int], T) fails E)
     fails Problem | E {
+  claim if fails Problem(problem) {
+    problem == :no_such_item(item) and not 0 <= item < @item_count()
+  }
+
   @numbering.each_with(
     @numbering.check_item(item),
     (_, cell, members) => visit(members, @cells[cell]),
@@ -142,6 +169,10 @@ pub fn Table.row<T: Owned + Copy>(self, others: [Int]) -> List<T?> fails Problem
     == (others.size + 1 == @shape().group_size
       and (every item in others { 0 <= item < @item_count() })
       and (@shape().has_repeats or are_distinct(others)))
+  claim if fails Problem(problem) {
+    @numbering.is_problem_with(problem, others, @shape().group_size - 1, @shape().has_repeats)
+  }
+
   claim if succeeds {
     result.size == @item_count()
       and every item, value in result { identical(value, @get(others + [item])) }
@@ -173,6 +204,10 @@ pub fn Table.add_item<T: Owned, E>(edit self, value_of: fn([Int]) -> T fails E) 
         value_of(larger.group_at(cell)) succeeds
       })
 
+  claim if fails Problem(problem) {
+    problem is :too_many_cells and Numbering.new(@shape(), @item_count() + 1) fails _
+  }
+
   claim if fails { identical(self, old self) }
   claim if succeeds {
     result == (old self).item_count()
@@ -199,6 +234,9 @@ pub fn Table.add_item<T: Owned, E>(edit self, value_of: fn([Int]) -> T fails E) 
 pub fn Table.subset<T: Owned + Copy>(self, items: [Int]) -> Table<T> fails Problem {
   claim succeeds == (are_distinct(items) and every item in items { 0 <= item < @item_count() })
   claim if succeeds { result.is_subset_of(self, items) }
+  claim if fails Problem(problem) {
+    @numbering.is_problem_with(problem, items, items.size, may_repeat: false)
+  }
 
   @numbering.check_items(items, items.size, may_repeat: false)
   proof {
@@ -237,6 +275,9 @@ pub fn Table.reorder<T: Owned + Copy>(edit self, order: [Int]) fails Problem {
       and are_distinct(order)
       and every item in order { 0 <= item < order.size })
   claim if succeeds { @is_subset_of(old self, order) } else { identical(self, old self) }
+  claim if fails Problem(problem) {
+    @numbering.is_problem_with(problem, order, @item_count(), may_repeat: false)
+  }
 
   if order.size != @item_count() {
     fail :wrong_count(Miscount { expected: @item_count(), given: order.size })
@@ -248,6 +289,10 @@ pub fn Table.reorder<T: Owned + Copy>(edit self, order: [Int]) fails Problem {
 // Gives each of two items the other's number. It only touches the cells that hold them.
 pub fn Table.swap_items(edit self, a: Int, b: Int) fails Problem {
   claim succeeds == (0 <= a < @item_count() and 0 <= b < @item_count())
+  claim if fails Problem(problem) {
+    @numbering.is_problem_with(problem, [a, b], 2, may_repeat: true)
+  }
+
   claim if succeeds { @numbering == old @numbering } else { identical(self, old self) }
   claim if succeeds {
     @is_subset_of(old self, range_list(0, @item_count()).swapped(a, b))
@@ -302,6 +347,7 @@ pub spec fn items_left(item_count: Int, removed: Int, gap: Gap) -> [Int] {
 // Removes an item and every cell that holds it.
 pub fn Table.remove_item(edit self, item: Int, gap: Gap = :shift_down) fails Problem {
   claim succeeds == (0 <= item < (old self).item_count())
+  claim if fails Problem(problem) { problem == :no_such_item(item) }
   claim if succeeds {
     @shape() == (old self).shape() and @item_count() == (old self).item_count() - 1
   } else {

@@ -27,6 +27,7 @@ Mismatch is Shown {
 pub fn Table.from_square<T: Owned + Copy + Equal>(rows: [List<T>], diagonal: Diagonal) -> Table<T>
     fails NotSquare | Mismatch {
   claim (fails NotSquare { .. }) == not is_square(rows)
+  claim if fails NotSquare(problem) { problem.is_first_in(rows) }
   claim succeeds == (is_square(rows) and matches_before(rows, rows.size, 0))
   claim if fails Mismatch { row, column } {
     0 <= row < column < rows.size
@@ -57,6 +58,8 @@ pub fn Table.from_square_reconciled<T: Owned + Copy + Equal, E>(
   diagonal: Diagonal,
   reconcile: fn(Mismatch, T, T) -> T fails E,
 ) -> Table<T> fails NotSquare | E {
+  claim (fails NotSquare { .. }) == not is_square(rows)
+  claim if fails NotSquare(problem) { problem.is_first_in(rows) }
   claim succeeds == can_reconcile_before(rows, rows.size, 0, reconcile)
   claim if succeeds { is_square(rows) and result.item_count() == rows.size }
   claim if succeeds {
@@ -99,6 +102,7 @@ pub fn Table.from_square_reconciled<T: Owned + Copy + Equal, E>(
 
 fn check_square<T: Owned>(rows: [List<T>]) fails NotSquare {
   claim succeeds == is_square(rows)
+  claim if fails NotSquare(problem) { problem.is_first_in(rows) }
 
   for row, values in rows {
     if values.size != rows.size {
@@ -141,6 +145,15 @@ fn lower_triangle<T: Owned + Copy>(rows: [List<T>], diagonal: Diagonal) -> Table
 
 pub spec fn is_square<T: Exact>(rows: [List<T>]) -> Bool {
   every values in rows { values.size == rows.size }
+}
+
+// Whether this describes the first of the rows that has the wrong size.
+pub spec fn NotSquare.is_first_in<T: Exact>(self, rows: [List<T>]) -> Bool {
+  0 <= @row < rows.size
+    and @size == rows[@row].size
+    and @expected == rows.size
+    and @size != @expected
+    and every values in rows[..@row] { values.size == rows.size }
 }
 
 // Whether every place above the diagonal that's read before this one matches its mirror image.

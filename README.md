@@ -67,12 +67,12 @@ These hold for every group size and number of items, with or without repeats.
 - A symmetric square is imported with all its values, apart from a diagonal that you drop. Any other fails at its first mismatch, reading row by row. If you reconcile it, the mismatched cells get your values and the rest get the square's.
 - A call fails only if its input is invalid, there would be over 2^56 cells, or your callback fails for a cell that's needed. A change that fails leaves the table as it was.
 - A refusal's `Problem` is true of your input, and `NotSquare` describes the first row of the wrong size.
-- A Table's calls don't panic, apart from an import of over 2^28 rows, which no memory could hold. Nor do a Numbering's `find_cell` and `members_of`.
+- Every call of a Table or a Numbering finishes, and doesn't panic. That leaves out an import of over 2^28 rows, which no memory could hold.
 
 ### Where the proofs stop
 - They're for tables of Int. The code is the same for other types, and a few of those are tested.
-- They're for any callback that doesn't panic, and gives the same arguments the same answer. Callbacks that count their calls are tested.
-- Only `find_cell` and `members_of` are proved to finish, and a table that doesn't fit in memory ends the program. Speed is only measured.
+- They're for any callback that finishes, doesn't panic, and gives the same arguments the same answer. Callbacks that count their calls are tested.
+- A table that doesn't fit in memory ends the program. Speed is only measured.
 - `stet prove` lists twelve lines as "Not proved, since this program doesn't build their code". The programs that it means are the demo and the script in test/, which don't use every call. The lines are proof steps, and the same run proves them for proved.stet, and fails if one is false. `stet prove proved.stet` checks just the package, and lists none.
 
 ### What's only tested

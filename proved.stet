@@ -66,6 +66,7 @@ pub proof fn only_cells_are_read(table: Table<Int>, members: [Int], cell: Int) {
 // A value that's set is read back by every ordering of its members, and by no other members.
 pub fn set_then_get(edit table: Table<Int>, members: [Int], value: Int, other: [Int]) {
   claim never panics
+  claim terminates
   claim if succeeds {
     table.get(other)
       == if is_permutation(other, members) { some(value) } else { (old table).get(other) }
@@ -106,6 +107,7 @@ pub fn edit_by_number(edit table: Table<Int>, cell: Int, value: Int) {
 // Adding an item leaves every group with the cell number and the value that it had.
 pub fn add_moves_nothing(edit table: Table<Int>, members: [Int], answers: Answers<List<Int>>) {
   claim never panics
+  claim terminates
   claim if succeeds { table.item_count() == (old table).item_count() + 1 }
   claim if (old table).numbering.has_cell(members) {
     table.cell_of(members) == (old table).cell_of(members)
@@ -180,6 +182,7 @@ proof fn survivors_are_renumbered(
 // Removing an item loses no value but its own, and gives none to the wrong items.
 pub fn removal_loses_nothing_else(edit table: Table<Int>, item: Int, gap: Gap, members: [Int]) {
   claim never panics
+  claim terminates
   claim if succeeds and (old table).numbering.has_cell(members) and not members.has(item) {
     has_renumbered(table, members, item, gap, (old table).get(members))
   }
@@ -198,6 +201,7 @@ pub fn removal_loses_nothing_else(edit table: Table<Int>, item: Int, gap: Gap, m
 // After a swap, members have the value that they'd have had with the two items exchanged.
 pub fn swap_then_get(edit table: Table<Int>, a: Int, b: Int, members: [Int]) {
   claim never panics
+  claim terminates
   claim if succeeds and table.numbering.has_cell(members) {
     table.get(members) == (old table).get(members.map(item => if item == a {
       b
@@ -240,6 +244,7 @@ pub fn merge_loses_nothing_else(
   members: [Int],
 ) {
   claim never panics
+  claim terminates
   spec is_bystander =
     (old table).numbering.has_cell(members) and not members.has(kept) and not members.has(dropped)
   claim if succeeds and is_bystander {
@@ -503,7 +508,14 @@ spec fn cells_with(numbering: Numbering, item: Int, end: Int) -> [Int] {
 }
 
 // These calls give the generic functions a type and a closure to be proved for. They also rule out
-// panics, which the other claims say nothing about.
+// panics and endless loops, which the other claims say nothing about.
+
+pub fn number_and_find(shape: Shape, item_count: Size, members: [Int]) -> Size {
+  claim never panics
+  claim terminates
+
+  Numbering.new(shape, item_count).cell_of(members)
+}
 
 pub fn make_and_read(
   shape: Shape,
@@ -513,6 +525,7 @@ pub fn make_and_read(
   cell: Int,
 ) {
   claim never panics
+  claim terminates
 
   _ = Table<Int>.new(shape)
   _ = Table.filled(shape, item_count, 0) catch _ {}
@@ -522,24 +535,28 @@ pub fn make_and_read(
 
 pub fn take_subset(table: Table<Int>, items: [Int]) -> Table<Int> {
   claim never panics
+  claim terminates
 
   table.subset(items)
 }
 
 pub fn read_row(table: Table<Int>, others: [Int]) -> List<Int?> {
   claim never panics
+  claim terminates
 
   table.row(others)
 }
 
 pub fn put_in_order(edit table: Table<Int>, order: [Int]) {
   claim never panics
+  claim terminates
 
   table.reorder(order)
 }
 
 pub fn fill_or_refuse(shape: Shape, item_count: Size, answers: Answers<List<Int>>) -> Table<Int> {
   claim never panics
+  claim terminates
 
   Table.filled_by(shape, item_count, group => answers.get(group) else fail Refused {})
 }
@@ -551,6 +568,7 @@ const max_rows = 1 << 28
 pub fn import_or_refuse(rows: [List<Int>], diagonal: Diagonal) -> Table<Int> {
   require rows.size <= max_rows
   claim never panics
+  claim terminates
 
   Table.from_square(rows, diagonal)
 }
@@ -562,6 +580,7 @@ pub fn reconcile_or_refuse(
 ) -> Table<Int> {
   require rows.size <= max_rows
   claim never panics
+  claim terminates
 
   Table.from_square_reconciled(rows, diagonal, (mismatch, above, below) => {
     answers.get((mismatch, above, below)) else fail Refused {}
@@ -570,12 +589,14 @@ pub fn reconcile_or_refuse(
 
 pub fn visit_all(table: Table<Int>, answers: Answers<List<Int>>) {
   claim never panics
+  claim terminates
 
   table.each((members, _) => if not answers.has(members) { fail Refused {} })
 }
 
 pub fn visit_item(table: Table<Int>, item: Int, answers: Answers<List<Int>>) {
   claim never panics
+  claim terminates
 
   table.each_with(item, (members, _) => if not answers.has(members) { fail Refused {} })
 }

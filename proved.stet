@@ -4,6 +4,7 @@
 import ./numbering { Numbering, cell_has_its_members }
 import ./pairtable {
   Diagonal, Gap, Mismatch, Shape, Table, items_left, mix_of, mix_cell, mixes_have_cells, others_in,
+  count_mismatches, is_mismatch,
 }
 import ./ranking { ranks_differ }
 
@@ -505,6 +506,37 @@ spec fn cells_with(numbering: Numbering, item: Int, end: Int) -> [Int] {
 
   if end <= 0 { return [] }
   cells_with(numbering, item, end - 1) + if numbering.holds(end - 1, item) { [end - 1] } else { [] }
+}
+
+// An import asks about each mismatch once, row by row, and stops if that fails.
+pub fn reconciling_asks_once(
+  rows: [List<Int>],
+  diagonal: Diagonal,
+  answers: Answers<Mismatch>,
+  edit calls: List<Mismatch>,
+) {
+  require calls.is_empty()
+  claim are_in_reading_order(calls, rows)
+  claim every at in 0..calls.size - 1 { answers.has(calls[at]) }
+  claim if succeeds {
+    calls.size == count_mismatches(rows, rows.size, 0)
+      and every place in calls { answers.has(place) }
+  }
+
+  _ = Table.from_square_reconciled(rows, diagonal, (mismatch, _, _) => {
+    invariant are_in_reading_order(calls, rows) and every place in calls { answers.has(place) }
+
+    calls.push(mismatch)
+    answers.get(mismatch) else fail Refused {}
+  })
+}
+
+// Whether these are the square's first few mismatches, in order.
+spec fn are_in_reading_order(calls: [Mismatch], rows: [List<Int>]) -> Bool {
+  every at, place in calls {
+    is_mismatch(rows, place.row, place.column)
+      and count_mismatches(rows, place.row, place.column) == at
+  }
 }
 
 // These calls give the generic functions a type and a closure to be proved for. They also rule out

@@ -71,8 +71,12 @@ pub fn Table.from_square_reconciled<T: Owned + Copy + Equal, E>(
   check_square(rows)
   var imported = lower_triangle(rows, diagonal)
   spec layout = imported.numbering
+  spec var asked = 0
   for row in 0..rows.size {
+    invariant asked == count_mismatches(rows, row, 0)
+
     for column in row + 1..rows.size {
+      invariant asked == count_mismatches(rows, row, column)
       invariant imported.numbering == layout
         and imported.is_reconciled_before(rows, row, column, reconcile)
 
@@ -94,6 +98,7 @@ pub fn Table.from_square_reconciled<T: Owned + Copy + Equal, E>(
 
       edit value = imported.get([row, column]) else panic("each pair of rows has a cell")
       value = reconcile(Mismatch { row, column }, above, below)
+      spec asked += 1
     }
   }
 
@@ -163,6 +168,22 @@ pub spec fn matches_before<T: Owned + Equal>(rows: [List<T>], row: Int, column: 
       if i < row or (i == row and j < column) { rows[i][j] == rows[j][i] }
     }
   }
+}
+
+// Whether this place is above the diagonal, and doesn't match its mirror image.
+pub spec fn is_mismatch<T: Owned + Equal>(rows: [List<T>], row: Int, column: Int) -> Bool {
+  is_square(rows) and 0 <= row < column < rows.size and rows[row][column] != rows[column][row]
+}
+
+// How many mismatches are read before this place.
+pub spec fn count_mismatches<T: Owned + Equal>(rows: [List<T>], row: Int, column: Int) -> Int {
+  decreases (max(row, 0), max(column, 0))
+
+  if row >= 0 and column > row + 1 {
+    return count_mismatches(rows, row, column - 1) + Int(is_mismatch(rows, row, column - 1))
+  }
+
+  if row <= 0 { 0 } else { count_mismatches(rows, row - 1, rows.size) }
 }
 
 pub spec fn Table.is_lower_triangle_of(self, rows: [List<T>], diagonal: Diagonal) -> Bool {

@@ -62,7 +62,7 @@ These hold for every group size and number of items, with or without repeats.
 - `get`, `get_cell` and `members_of` return none just when there's no such cell.
 - `filled_by` stores the callback's value in each cell. Adding an item does so in the new cells, and leaves every other cell's number and value as they were.
 - After a subset, a new order, a swap or a removal, each group has the value that its items had. A removal loses only the removed item's cells, whichever way it fills the gap.
-- After a merge, each of the merged item's cells has what your rule returns for the `others` and `values` that are described above. Every other group has the value that its items had, and the number that's returned is the merged item's.
+- After a merge, each of the merged item's cells has what your rule returns for the `others` and `values` that are described above. Every other group has the value that its items had, and the number that's returned is the merged item's. The rule is called as many times as the merged item has cells, or until it fails.
 - `filled_by`, `add_item`, `each` and `each_with` call their callback once for each of their cells, in cell order, with its members. The last two also pass its value. If the callback fails, they fail, and don't call it again.
 - A symmetric square is imported with all its values, apart from a diagonal that you drop. Any other fails at its first mismatch, reading row by row. If you reconcile it, the mismatched cells get your values and the rest get the square's. `reconcile` is called once for each mismatch, in that order, and not after it has failed.
 - A call fails only if its input is invalid, there would be over 2^56 cells, or your callback fails for a cell that's needed. A change that fails leaves the table as it was.
@@ -76,7 +76,7 @@ These hold for every group size and number of items, with or without repeats.
 - `stet prove` lists twelve lines as "Not proved, since this program doesn't build their code". The programs that it means are the demo and the script in test/, which don't use every call. The lines are proof steps, and the same run proves them for proved.stet, and fails if one is false. `stet prove proved.stet` checks just the package, and lists none.
 
 ### What's only tested
-- That a merge's rule is called once for each cell that needs it, in order, and not after a failure.
+- The order of the calls to a merge's rule.
 - That a callback's failure reaches you unchanged, which `Problem` you get when several are true, and the text of each failure.
 
 The tests also compare the package with a plain model, on small tables with groups of up to four, on a few with groups of up to 17 or thousands of cells, and on generated histories. A script checks tables of millions of cells. Indexes and sums that the compiler doesn't prove in your build are checked at run time.

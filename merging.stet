@@ -85,7 +85,9 @@ fn Table.merged_cells<T: Owned + Copy, E>(
   var merged = List<(Int, T)>(), others = List<Int>(), mix = List<Int>(), values = List<T>()
   @numbering.each_with(kept, (done, cell, members) => {
     invariant @are_merged_cells(merged, kept, dropped, rule, done)
+    invariant merged.size == count_asked(@numbering, kept, dropped, done)
 
+    proof visit_asks_once(@numbering, kept, dropped, cell, done)
     if members.has(dropped) { return }
 
     others.clear()
@@ -174,6 +176,12 @@ pub spec fn Table.can_merge_cell<T: Owned + Copy, E>(
   } else {
     true
   }
+}
+
+// The cells that a merge asks its rule about.
+pub spec fn cells_to_merge(layout: Numbering, kept: Int, dropped: Int) -> [Int] {
+  opaque
+  layout.cells_with(kept, layout.cell_count).filter(cell => not layout.holds(cell, dropped))
 }
 
 // A cell's members apart from an item, in ascending order.

@@ -204,6 +204,19 @@ pub spec fn Numbering.count_with(self, item: Int, end: Int) -> Int {
   if end <= 0 { 0 } else { @count_with(item, end - 1) + Int(@holds(end - 1, item)) }
 }
 
+// The cells below `end` that hold an item, in order.
+pub spec fn Numbering.cells_with(self, item: Int, end: Int) -> [Int] {
+  decreases max(end, 0)
+  claim result.size == @count_with(item, end)
+  claim every cell in result { 0 <= cell < end }
+  claim every cell in 0..end {
+    if @holds(cell, item) { result.get(@count_with(item, cell)) == cell }
+  }
+
+  if end <= 0 { return [] }
+  @cells_with(item, end - 1) + if @holds(end - 1, item) { [end - 1] } else { [] }
+}
+
 // Visits the cells from `first` on, in order, with their members.
 internal inline fn Numbering.each_from<E>(self, first: Size, visit: fn(Int, [Int]) fails E)
     fails E {

@@ -4,7 +4,7 @@
 import ./numbering { Numbering, cell_has_its_members }
 import ./pairtable {
   Diagonal, Gap, Mismatch, Shape, Table, items_left, mix_of, mix_cell, mixes_have_cells, others_in,
-  count_mismatches, is_mismatch,
+  cells_to_merge, count_mismatches, is_mismatch,
 }
 import ./ranking { ranks_differ }
 
@@ -471,7 +471,7 @@ pub fn each_with_visits_once(
 ) {
   require calls.is_empty(), values.is_empty()
 
-  spec cells = cells_with(table.numbering, item, table.cells.size)
+  spec cells = table.numbering.cells_with(item, table.cells.size)
   claim calls.size <= cells.size and values.size == calls.size
   claim every at, members in calls {
     members == table.numbering.group_at(cells[at]) and values[at] == table.cells[cells[at]]
@@ -495,17 +495,27 @@ pub fn each_with_visits_once(
   })
 }
 
-// The cells below `end` that hold an item, in order.
-spec fn cells_with(numbering: Numbering, item: Int, end: Int) -> [Int] {
-  decreases max(end, 0)
-  claim result.size == numbering.count_with(item, end)
-  claim every cell in result { 0 <= cell < end }
-  claim every cell in 0..end {
-    if numbering.holds(cell, item) { result.get(numbering.count_with(item, cell)) == cell }
+// A merge calls its rule as many times as there are cells to merge, and stops if it fails. The
+// order of the calls is only tested.
+pub fn merging_asks_once(
+  edit table: Table<Int>,
+  kept: Int,
+  dropped: Int,
+  gap: Gap,
+  answers: Answers<List<Int>>,
+  edit calls: List<List<Int>>,
+) {
+  require calls.is_empty()
+  claim every at in 0..calls.size - 1 { answers.has(calls[at]) }
+  claim if succeeds {
+    calls.size == cells_to_merge(old table.numbering, kept, dropped).size
+      and were_all_answered(calls, answers)
   }
 
-  if end <= 0 { return [] }
-  cells_with(numbering, item, end - 1) + if numbering.holds(end - 1, item) { [end - 1] } else { [] }
+  table.merge_items(kept, dropped, (others, _) => {
+    calls.push(others)
+    answers.get(others) else fail Refused {}
+  }, gap)
 }
 
 // An import asks about each mismatch once, row by row, and stops if that fails.

@@ -24,6 +24,29 @@ spec fn Table.are_merged_cells<T: Owned + Copy, E>(
     }
 }
 
+// How many of the first `done` cells that hold `kept` the rule is asked about.
+spec fn count_asked(layout: Numbering, kept: Int, dropped: Int, done: Int) -> Int {
+  opaque
+
+  claim if done == 0 { result == 0 }
+  claim if done == layout.count_with(kept, layout.cell_count) {
+    result == cells_to_merge(layout, kept, dropped).size
+  }
+
+  cells = layout.cells_with(kept, layout.cell_count)
+  cells[..done.clamp(0, cells.size)].filter(cell => not layout.holds(cell, dropped)).size
+}
+
+proof fn visit_asks_once(layout: Numbering, kept: Int, dropped: Int, cell: Int, done: Int) {
+  require 0 <= cell < layout.cell_count, layout.holds(cell, kept)
+  require layout.count_with(kept, cell) == done
+  claim count_asked(layout, kept, dropped, done + 1)
+    == count_asked(layout, kept, dropped, done) + Int(not layout.holds(cell, dropped))
+
+  cells = layout.cells_with(kept, layout.cell_count)
+  prove cells[..done + 1] == cells[..done] + [cell]
+}
+
 // Whether a mix has a group's members, in some order, with `dropped` for `kept` so many times.
 spec fn has_moved_over(mix: [Int], group: [Int], kept: Int, dropped: Int, count: Int) -> Bool {
   opaque

@@ -20,4 +20,5 @@
 - A group may have just one member. A table with too few items for any group has no cells.
 - A subset can't name an item twice, even if members may repeat, and an item can't be merged with itself.
 - An import checks the size of every row before it compares any values, and never compares the diagonal.
+- Two values can be `==` and not the same, as 0.0 and -0.0 are. An import keeps the one below the diagonal.
 - `reconcile` is called only for pairs that differ, row by row.

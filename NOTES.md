@@ -4,7 +4,8 @@
 - **Which mismatched pair is "first"?** We take the order in which a square is read: row by row, left to right. So (0, 3) comes before (1, 2), though its cell number is higher.
 - **Is a NaN equal to its mirror image?** We compare with `==`, so it isn't. A square that marks missing values with NaN has to be imported with a way to reconcile them.
 - **What happens to item numbers after a removal or a merge?** By default the later items move down by one and keep their order. A caller can ask for the last item to fill the gap instead, which is much cheaper.
-- **What becomes of a cell that holds both merged items?** With repeated members, it's among the values that the rule is given. Without them there's no cell for it to go to, so it's dropped.
+- **What becomes of a cell that holds both merged items?** With repeated members, it's among the values that the rule is given. Without them there's no cell for it to go to, so it's dropped. For pairs that's one value, but for triples it's one for each other item.
+- **Should a table that's too large for memory be refused?** We refuse only over 2^56 cells, and a smaller table that doesn't fit ends the program, as a List does. The alternative is a limit on cells that the caller passes.
 
 ## Rules that must always hold
 1. I reach the same cell whatever order I name its members in.

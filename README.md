@@ -50,7 +50,9 @@ A table's shape is `pairs`, `triples`, `pairs_with_repeats`, `triples_with_repea
 | `Numbering.new(shape, item_count)` | Has `cell_count`, `cell_of`, `find_cell` and `members_of` without any storage, for up to 2^56 cells. |
 
 - **Failures.** A call fails with a `Problem` if it's given an unknown item, a repeat that isn't allowed or a list of the wrong size. Any callback may fail too. Either way, the table is left as it was.
-- **Merging.** `rule(others, values)` is called for each of the merged item's cells. `others` is the cell's other members, by their old numbers, and `values` is what they had with `kept` and with `dropped`. A cell that repeats the merged item gets more: the diagonal of pairs gets (kept, kept), (kept, dropped) and (dropped, dropped).
+- **Memory.** A table that doesn't fit in memory ends the program, long before it has enough cells to fail with `too_many_cells`. If a size comes from outside, check `Numbering.new(shape, item_count).cell_count` first. Converting or visiting a cell also takes 8 bytes for each member, so limit the group size too.
+- **Callbacks.** One can't read the table that it's changing, so read what it needs first, such as the distance between the two items that you merge. If it can fail with a `Problem` of its own, the compiler refuses a `catch e` on the call, since it couldn't tell whose that is. Catch it in the calling function's caller, or fail with another type.
+- **Merging.** `rule(others, values)` is called for each of the merged item's cells. `others` is the cell's other members, by their old numbers, and `values` is what they had with `kept` and with `dropped`. A cell that repeats the merged item gets more: the diagonal of pairs gets (kept, kept), (kept, dropped) and (dropped, dropped). Without repeats, a cell that held both items is removed, and the rule doesn't see it.
 - **The gap.** By default (`:shift_down`) later items move down by one, as with a List's `remove`, which can move every cell. `:move_last` gives the last item the free number, as `swap_remove` does, and only touches those two items' cells.
 - **Speed.** For 10,000 items, which is 50 million pairs, filling or importing took about 0.3 s, a removal 0.05 s, reordering 2 s, and merging them all into one with `:move_last` 3 s.
 
@@ -72,11 +74,12 @@ These hold for every group size and number of items, with or without repeats.
 ### Where the proofs stop
 - They're for tables of Int. The code is the same for other types, and a few of those are tested.
 - They're for any callback that finishes, doesn't panic, and gives the same arguments the same answer. Callbacks that count their calls are tested.
-- A table that doesn't fit in memory ends the program. Speed is only measured.
-- `stet prove` lists twelve lines as "Not proved, since this program doesn't build their code". The programs that it means are the demo and the script in test/, which don't use every call. The lines are proof steps, and the same run proves them for proved.stet, and fails if one is false. `stet prove proved.stet` checks just the package, and lists none.
+- They assume that memory doesn't run out. Speed is only measured.
+- `stet prove` lists some lines as "Not proved, since this program doesn't build their code". The programs that it means are the demo and the script in test/, which don't use every call. The lines are proof steps, and the same run proves them for proved.stet, and fails if one is false. `stet prove proved.stet` checks just the package, and lists none.
 
 ### What's only tested
 - The order of the calls to a merge's rule.
 - That a callback's failure reaches you unchanged, which `Problem` you get when several are true, and the text of each failure.
+- What the four named shapes are, and that the default gap is `:shift_down`.
 
 The tests also compare the package with a plain model, on small tables with groups of up to four, on a few with groups of up to 17 or thousands of cells, and on generated histories. A script checks tables of millions of cells. Indexes and sums that the compiler doesn't prove in your build are checked at run time.

@@ -411,6 +411,11 @@ pub fn filling_asks_once(
   }
 
   _ = Table.filled_by(shape, item_count, members => {
+    // The prover can find this by itself, but only near the limit of its search.
+    invariant if Numbering.new(shape, item_count) returns numbering {
+      are_in_cell_order(calls, numbering, 0, answers) and were_all_answered(calls, answers)
+    }
+
     calls.push(members)
     answers.get(members) else fail Refused {}
   })

@@ -225,6 +225,7 @@ internal inline fn Numbering.each_from<E>(self, first: Size, visit: fn(Int, [Int
   step = @shape.step()
   var group = unrank(first, @item_count, @shape.group_size, step)
   for cell in first..@cell_count {
+    // `advance` keeps the group in step with its cell.
     invariant cell == @cell_count or @is_group_of(group, cell)
 
     proof cell_has_one_group(self, group, cell)

@@ -367,7 +367,6 @@ pub fn Table.remove_item(edit self, item: Int, gap: Gap = :shift_down) fails Pro
   }
 
   spec moved = self
-  proof counts_grow(last, last + 1, shrunk.shape.group_size, shrunk.shape.step())
   @cells.truncate(shrunk.cell_count)
   @numbering = shrunk
   proof if gap is :shift_down {

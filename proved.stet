@@ -138,6 +138,7 @@ pub proof fn subsets_keep_values(
 
     // The order that they were named in is another.
     prove is_permutation(sorted_items, named_items) by {
+      // Renaming the members of two orderings gives two orderings.
       permutation_map(members.sorted(), members, member => items[member])
     }
 

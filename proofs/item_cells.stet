@@ -60,7 +60,7 @@ proof fn new_member_keeps_order(a: [Int], b: [Int], item: Int, items: Int, step:
       new_member_keeps_order(a[..last], b[..last], item, items, step)
     } else {
       member_can_be_put_in(a, item, items, step)
-      member_can_be_put_in(b, item, items, step)
+      member_can_be_put_in(b, item, items, step)  // So both are still groups.
 
       // b's highest member stays above both a's and the item.
       highest_member_decides(with_member(a, item, step), with_member(b, item, step), items, step)

@@ -97,12 +97,10 @@ proof fn dropping_last_keeps_values<T: Owned>(
   claim after.is_subset_of(before, items_left(count, item, :move_last))
 
   items = items_left(count, item, :move_last)
-  order = range_list(0, count).swapped(item, count - 1)
   prove every cell, value in after.cells {
     identical(some(value), before.get(after.numbering.group_at(cell).map(member => items[member])))
   } by {
     group = after.numbering.group_at(cell)
     cell_has_one_group(swapped.numbering, group, cell)
-    prove group.map(member => items[member]) == group.map(member => order[member])
   }
 }

@@ -76,9 +76,9 @@ proof fn mirrors_pair_up(layout: Numbering, cell: Int, a: Int, b: Int) {
   mirror_exchanges_counts(group, a, b, a)
   mirror_exchanges_counts(group, a, b, b)
 
-  // Sorting the image changes neither count.
+  // Sorting the image doesn't change a's count.
   permutation_count_of(layout.group_at(mirror), image, a)
-  permutation_count_of(layout.group_at(mirror), image, b)
+  permutation_count_of(layout.group_at(mirror), image, b)  // The same goes for b.
   if surplus(layout, cell, a, b) == 0 {
     prove every member in image + group { image.count_of(member) == group.count_of(member) } by {
       mirror_exchanges_counts(group, a, b, member)

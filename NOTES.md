@@ -1,11 +1,7 @@
 # Notes
 
 ## Open questions about the spec
-- **Which mismatched pair is "first"?** We take the order in which a square is read: row by row, left to right. So (0, 3) comes before (1, 2), though its cell number is higher.
-- **Is a NaN equal to its mirror image?** We compare with `==`, so it isn't. A square that marks missing values with NaN has to be imported with a way to reconcile them.
-- **What happens to item numbers after a removal or a merge?** By default the later items move down by one and keep their order. A caller can ask for the last item to fill the gap instead, which is much cheaper.
-- **What becomes of a cell that holds both merged items?** With repeated members, it's among the values that the rule is given. Without them there's no cell for it to go to, so it's dropped. For pairs that's one value, but for triples it's one for each other item.
-- **Should a table that's too large for memory be refused?** We refuse only over 2^56 cells, and a smaller table that doesn't fit ends the program, as a List does. The alternative is a limit on cells that the caller passes.
+- **Should Ward's be kept from rounding below the step's distance?** The ticket only asks that of the mean, so Ward's is the formula as it's written. Where distances tie, a step can then be a rounding error below the one before it, or above an exact tie.
 
 ## Rules that must always hold
 1. I reach the same cell whatever order I name its members in.
@@ -15,6 +11,9 @@
 5. A square that isn't symmetric is refused at its first mismatched pair, unless I say how to reconcile it.
 6. A change that's refused, or whose callback fails, leaves my table as it was.
 7. My callback is called once for each cell that needs it, in order. If it fails, it isn't called again, and I get its failure.
+8. Each step of a clustering joins the two closest clusters, ties included, just as if I'd searched every cell and merged by hand.
+9. Clustering never changes my table, whether it succeeds or fails.
+10. A cut puts each item in exactly one group, and a cut into fewer groups never splits a group of a finer one.
 
 ## Other rules
 - Cells are ordered by their highest member, then by their next highest, and so on. For pairs, that's the rows of the lower triangle. Callers may have saved `cells`, so this order mustn't change.
@@ -23,3 +22,21 @@
 - An import checks the size of every row before it compares any values, and never compares the diagonal.
 - Two values can be `==` and not the same, as 0.0 and -0.0 are. An import keeps the one below the diagonal.
 - `reconcile` is called only for pairs that differ, row by row.
+- The first mismatch is the first that's read, row by row and left to right. So (0, 3) comes before (1, 2), though its cell number is higher.
+- An import compares with `==`, so a NaN doesn't match its mirror image. A square that marks missing values with NaN has to be reconciled.
+- After a removal or a merge, the later items move down by one, unless the caller asks for the last item to fill the gap.
+- With repeats, a cell that holds both merged items is among the values that the rule is given. Without them it's dropped. For pairs that's one value, but for triples it's one for each other item.
+- Only a table of over 2^56 cells is refused as too large. A smaller one that doesn't fit in memory ends the program, as a List does.
+
+### Clustering
+- It takes pairs, and ignores any diagonal. A cluster's leader is its lowest item. Of equally close pairs of clusters, the one whose leaders' cell comes first is joined, and its first part has the lower leader. 0.0 and -0.0 are equally close.
+- With n items, step k makes cluster n + k.
+- Nearest, farthest and a caller's rule work on whole numbers and floats. Mean and Ward's need floats, and don't compile for anything else.
+- A mean is never outside the two distances that it's made from.
+- Mean and Ward's don't overflow or underflow on the way to an answer that a float can hold. For F32, they're worked out in F64 and then rounded.
+- A caller's rule is called once for each other cluster at each step, in order of their leaders. It may answer less than the step's distance. It isn't called again after it fails or answers NaN.
+- A NaN distance is refused, and so is a negative or infinite one for Ward's. The refusal names the first pair in cell order that's either, before any rule is called. -0.0 isn't negative.
+- A linkage that gives NaN is refused with its step. The mean of infinity and -infinity does, and so can Ward's once its answers have passed the largest float.
+- A cut into g groups does the first n − g steps, where g is from 1 to n, or 0 if there are no items. A cut at a distance stops at the first step that's above it, even if later ones are lower, and NaN is refused. Groups are numbered in order of their leaders.
+- In a history's order, each step's first part comes directly before its second.
+- 10,000 items take seconds with each named linkage, however many distances tie, in about one more table's memory.

@@ -2,14 +2,16 @@
 
 pub module
 
-part merging, square, proofs/swapping, proofs/removing, proofs/merging
+part clustering, merging, square, proofs/swapping, proofs/removing, proofs/merging
 
 import ./counting { group_count, small_counts }
+import ./history
 import ./numbering {
   are_distinct, cell_has_its_members, item_cells_have_own_places, ordering_reaches_cell,
   other_cells_close_up, skipping, cell_has_one_group,
 }
-import ./ranking { cells_limit_items, counts_grow, ranks_differ }
+import ./ranking { cells_limit_items, counts_grow, groups_below, ranks_differ }
+import ./triangle { Link, Triangle }
 
 pub type GroupSize = numbering.GroupSize
 pub type Shape = numbering.Shape

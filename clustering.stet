@@ -1,0 +1,90 @@
+// Clusters the items of a table of distances, by joining the closest two until one is left.
+
+part of pairtable
+
+pub type Step<T: Owned> = history.Step<T>
+pub type History<T: Owned> = history.History<T>
+
+// Two items, of which `first` is the lower.
+pub data Pair { first: Int, second: Int }
+
+// `nan_at_step` has the number of the step whose linkage gave NaN.
+pub type ClusterProblem = not_pairs | nan_distance(Pair) | nan_at_step(Int)
+
+ClusterProblem is Shown {
+  fn text(self) -> Text {
+    match self {
+      :not_pairs => "only a table of pairs can be clustered"
+      :nan_distance(pair) => "the distance between items {pair.first} and {pair.second} is NaN"
+      :nan_at_step(step) => "the linkage gave NaN at step {step}"
+    }
+  }
+}
+
+// Clusters the items, where two clusters are as far apart as their nearest items.
+pub fn Table.cluster_nearest<T: Owned + Copy + Ordered>(self) -> History<T> fails ClusterProblem {
+  @cluster_by((x, y, _, _, _, _) => if y < x { y } else { x })
+}
+
+// Clusters the items, where two clusters are as far apart as their farthest items.
+pub fn Table.cluster_farthest<T: Owned + Copy + Ordered>(self) -> History<T> fails ClusterProblem {
+  @cluster_by((x, y, _, _, _, _) => if y > x { y } else { x })
+}
+
+// Clusters the items by a linkage of your own. A cluster's leader is its lowest item, and of
+// equally close pairs of clusters, the one whose leaders' cell comes first is joined. A diagonal is
+// ignored.
+//
+// `rule(x, y, d, a, b, c)` returns a new cluster's distance to another one, which has c items. The
+// new one's first and second parts have a and b items, are d apart, and are x and y from the other.
+// At each step it's called once for each other cluster, in order of their leaders.
+pub fn Table.cluster_by<T: Owned + Copy + Ordered, E>(
+  self,
+  rule: fn(T, T, T, Int, Int, Int) -> T fails E,
+) -> History<T> fails ClusterProblem | E {
+  var triangle = @to_triangle()
+  count = @item_count()
+
+  // Each leader's cluster has its number and size in these.
+  var numbers = List.filled_by(count, item => item), sizes = List.filled(count, 1)
+  var steps = List<Step<T>>()
+  while triangle.closest() is some(Link { distance, first, second }) {
+    (a, b) = (sizes[first], sizes[second])
+    triangle.is_leader[second] = false
+    for other in 0..count {
+      if other == first or not triangle.is_leader[other] { continue }
+      (x, y) = (triangle.distance(first, other), triangle.distance(second, other))
+      linked = rule(x, y, distance, a, b, sizes[other])
+      if is_nan(linked) { fail ClusterProblem.nan_at_step(steps.size) }
+      triangle.set_distance(first, other, linked)
+    }
+
+    steps.push(Step { first: numbers[first], second: numbers[second], distance, size: a + b })
+    numbers[first] = count + steps.size - 1
+    sizes[first] = a + b
+  }
+
+  History.new(count, steps)
+}
+
+// Copies the distances, without any diagonal, or fails if they can't be clustered.
+fn Table.to_triangle<T: Owned + Copy + Ordered>(self) -> Triangle<T> fails ClusterProblem {
+  if @shape().group_size != 2 { fail :not_pairs }
+
+  step = @shape().step()
+  var rows = List<List<T>>()
+  for second in 0..@item_count() {
+    start = groups_below(second, 2, step)
+    row = @cells[start..start + second]
+    for first, distance in row {
+      if is_nan(distance) { fail :nan_distance(Pair { first, second }) }
+    }
+
+    rows.push(row)
+  }
+
+  Triangle { rows, is_leader: List.filled(@item_count(), true) }
+}
+
+// Only NaN differs from itself, so this also works for types that have none.
+fn is_nan<T: Equal>(distance: T) -> Bool { distance != distance }

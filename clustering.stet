@@ -8,14 +8,17 @@ pub type History<T: Owned> = history.History<T>
 // Two items, of which `first` is the lower.
 pub data Pair { first: Int, second: Int }
 
-// `nan_at_step` has the number of the step whose linkage gave NaN.
-pub type ClusterProblem = not_pairs | nan_distance(Pair) | nan_at_step(Int)
+// A distance is `unfit_for_ward` if it's negative or infinite. `nan_at_step` has the number of the
+// step whose linkage gave NaN.
+pub type ClusterProblem = not_pairs | nan_distance(Pair) | unfit_for_ward(Pair) | nan_at_step(Int)
 
 ClusterProblem is Shown {
   fn text(self) -> Text {
     match self {
       :not_pairs => "only a table of pairs can be clustered"
       :nan_distance(pair) => "the distance between items {pair.first} and {pair.second} is NaN"
+      :unfit_for_ward(pair) =>
+        "Ward's can't use the negative or infinite distance of items {pair.first} and {pair.second}"
       :nan_at_step(step) => "the linkage gave NaN at step {step}"
     }
   }
@@ -31,6 +34,20 @@ pub fn Table.cluster_farthest<T: Owned + Copy + Ordered>(self) -> History<T> fai
   @cluster_by((x, y, _, _, _, _) => if y > x { y } else { x })
 }
 
+// Clusters the items, where two clusters' distance is the mean of the distances between their
+// items.
+pub fn Table.cluster_mean<T: Float + Ordered>(self) -> History<T> fails ClusterProblem {
+  @cluster_by((x, y, _, a, b, _) => T(linkages.mean(F64(x), F64(y), F64(a), F64(b))))
+}
+
+// Clusters the items by Ward's linkage, which refuses negative and infinite distances.
+pub fn Table.cluster_ward<T: Float + Ordered>(self) -> History<T> fails ClusterProblem {
+  triangle = @to_triangle(distance => distance < 0.0 or not distance.is_finite())
+  join_all(triangle, (x, y, d, a, b, c) => {
+    T(linkages.ward(F64(x), F64(y), F64(d), F64(a), F64(b), F64(c)))
+  })
+}
+
 // Clusters the items by a linkage of your own. A cluster's leader is its lowest item, and of
 // equally close pairs of clusters, the one whose leaders' cell comes first is joined. A diagonal is
 // ignored.
@@ -42,8 +59,14 @@ pub fn Table.cluster_by<T: Owned + Copy + Ordered, E>(
   self,
   rule: fn(T, T, T, Int, Int, Int) -> T fails E,
 ) -> History<T> fails ClusterProblem | E {
-  var triangle = @to_triangle()
-  count = @item_count()
+  join_all(@to_triangle(_ => false), rule)
+}
+
+fn join_all<T: Owned + Copy + Ordered, E>(
+  take triangle: Triangle<T>,
+  rule: fn(T, T, T, Int, Int, Int) -> T fails E,
+) -> History<T> fails ClusterProblem | E {
+  count = triangle.rows.size
 
   // Each leader's cluster has its number and size in these.
   var numbers = List.filled_by(count, item => item), sizes = List.filled(count, 1)
@@ -68,7 +91,8 @@ pub fn Table.cluster_by<T: Owned + Copy + Ordered, E>(
 }
 
 // Copies the distances, without any diagonal, or fails if they can't be clustered.
-fn Table.to_triangle<T: Owned + Copy + Ordered>(self) -> Triangle<T> fails ClusterProblem {
+fn Table.to_triangle<T: Owned + Copy + Ordered>(self, is_unfit: fn(T) -> Bool) -> Triangle<T>
+    fails ClusterProblem {
   if @shape().group_size != 2 { fail :not_pairs }
 
   step = @shape().step()
@@ -78,6 +102,7 @@ fn Table.to_triangle<T: Owned + Copy + Ordered>(self) -> Triangle<T> fails Clust
     row = @cells[start..start + second]
     for first, distance in row {
       if is_nan(distance) { fail :nan_distance(Pair { first, second }) }
+      if is_unfit(distance) { fail :unfit_for_ward(Pair { first, second }) }
     }
 
     rows.push(row)

@@ -6,6 +6,7 @@ part clustering, merging, square, proofs/swapping, proofs/removing, proofs/mergi
 
 import ./counting { group_count, small_counts }
 import ./history
+import ./linkages
 import ./numbering {
   are_distinct, cell_has_its_members, item_cells_have_own_places, ordering_reaches_cell,
   other_cells_close_up, skipping, cell_has_one_group,

@@ -1,0 +1,29 @@
+// The linkages that do arithmetic. Each gives a new cluster's distance to another one, which has c
+// items. The new one's parts have a and b items, are d apart, and are x and y from the other.
+
+// Scaling by a power of two changes no rounding. This one brings the largest and smallest floats to
+// where they can be squared and multiplied by a size.
+const rescale = 2.0.powi(600)
+
+pub inline fn mean(x: F64, y: F64, a: F64, b: F64) -> F64 {
+  var average = (a * x + b * y) / (a + b)
+
+  // The products can overflow, though the mean of finite numbers can't.
+  if not average.is_finite() {
+    average = (a * (x / rescale) + b * (y / rescale)) / (a + b) * rescale
+  }
+
+  // Rounding may have put it outside x and y. A NaN is neither below nor above them, so it stays.
+  (low, high) = if y < x { (y, x) } else { (x, y) }
+  if average < low { low } else if average > high { high } else { average }
+}
+
+// The parts were the closest pair, so d is at most x and y, and the sum is never negative.
+pub inline fn ward(x: F64, y: F64, d: F64, a: F64, b: F64, c: F64) -> F64 {
+  largest = max(x, y)
+  scale = if largest > 1e140 { 1.0 / rescale } else if largest < 1e-140 { rescale } else { 1.0 }
+  sum = (a + c) * squared(x * scale) + (b + c) * squared(y * scale) - c * squared(d * scale)
+  (sum / (a + b + c)).sqrt() / scale
+}
+
+inline fn squared(x: F64) -> F64 { x * x }

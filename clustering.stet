@@ -4,6 +4,7 @@ part of pairtable
 
 pub type Step<T: Owned> = history.Step<T>
 pub type History<T: Owned> = history.History<T>
+pub type CutProblem = history.CutProblem
 
 // Two items, of which `first` is the lower.
 pub data Pair { first: Int, second: Int }
@@ -34,8 +35,7 @@ pub fn Table.cluster_farthest<T: Owned + Copy + Ordered>(self) -> History<T> fai
   @cluster_by((x, y, _, _, _, _) => if y > x { y } else { x })
 }
 
-// Clusters the items, where two clusters' distance is the mean of the distances between their
-// items.
+// Clusters the items, where two clusters are as far apart as their items are on average.
 pub fn Table.cluster_mean<T: Float + Ordered>(self) -> History<T> fails ClusterProblem {
   @cluster_by((x, y, _, a, b, _) => T(linkages.mean(F64(x), F64(y), F64(a), F64(b))))
 }
@@ -110,6 +110,3 @@ fn Table.to_triangle<T: Owned + Copy + Ordered>(self, is_unfit: fn(T) -> Bool) -
 
   Triangle { rows, is_leader: List.filled(@item_count(), true) }
 }
-
-// Only NaN differs from itself, so this also works for types that have none.
-fn is_nan<T: Equal>(distance: T) -> Bool { distance != distance }

@@ -5,7 +5,7 @@ pub module
 part clustering, merging, square, proofs/swapping, proofs/removing, proofs/merging
 
 import ./counting { group_count, small_counts }
-import ./history
+import ./history { is_nan }
 import ./linkages
 import ./numbering {
   are_distinct, cell_has_its_members, item_cells_have_own_places, ordering_reaches_cell,

@@ -12,6 +12,7 @@ import ./numbering {
   other_cells_close_up, skipping, cell_has_one_group,
 }
 import ./ranking { cells_limit_items, counts_grow, groups_below, ranks_differ }
+import ./tiles { Tiles }
 import ./triangle { Link, Triangle }
 
 pub type GroupSize = numbering.GroupSize

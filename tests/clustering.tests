@@ -135,3 +135,17 @@ test "generated tables are clustered as they would be by hand" (seed: u64, size:
   shape = Shape { group_size: 2, has_repeats: rng.below(2) == 0 }
   check_against_hand(Table.filled_by(shape, size % 20, _ => rng.below(Int(spread) + 1)))
 }
+
+// The search for the closest pair has tiles of 8, 64 and 512 items.
+test "tables that end at or just past a tile's edge are clustered as they would be by hand" {
+  item_count = each(7, 8, 9, 16, 17, 63, 64, 65, 73, 130)
+  spread = each(1, 2, 30, 1_000_000)
+  var rng = random.new(u64(item_count))
+  check_against_hand(Table.filled_by(pairs, item_count, _ => rng.below(spread)))
+}
+
+test "ties between the largest tiles go to the first cell too" {
+  var rng = random.new(1)
+  distances = Table.filled_by(pairs, 530, _ => rng.below(2000))
+  expect steps_of(distances.cluster_by(erratic)) == cluster_by_hand(distances, erratic)
+}

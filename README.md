@@ -1,5 +1,5 @@
 # pairtable
-A Stet package that stores one value for each unordered pair, triple or larger group of items, such as distances, correlations or compatibility scores. The values are packed in one list, so pairs take half the room of a square. Items are numbered from 0, and you can add, remove, reorder and merge them.
+A Stet package that stores one value for each unordered pair, triple or larger group of items, such as distances, correlations or compatibility scores. The values are packed in one list, so pairs take half the room of a square. Items are numbered from 0, and you can add, remove, reorder, merge and cluster them.
 
 Add it to a project with `stet add DIR local/pairtable`, where DIR is this folder.
 
@@ -55,6 +55,51 @@ A table's shape is `pairs`, `triples`, `pairs_with_repeats`, `triples_with_repea
 - **Merging.** `rule(others, values)` is called for each of the merged item's cells. `others` is the cell's other members, by their old numbers, and `values` is what they had with `kept` and with `dropped`. A cell that repeats the merged item gets more: the diagonal of pairs gets (kept, kept), (kept, dropped) and (dropped, dropped). Without repeats, a cell that held both items is removed, and the rule doesn't see it.
 - **The gap.** By default (`:shift_down`) later items move down by one, as with a List's `remove`, which can move every cell. `:move_last` gives the last item the free number, as `swap_remove` does, and only touches those two items' cells.
 - **Speed.** For 10,000 items, which is 50 million pairs, filling or importing took about 0.3 s, a removal 0.05 s, reordering 2 s, and merging them all into one with `:move_last` 3 s.
+
+## Clustering
+Each item starts as a cluster, and each step joins the two closest, until one is left. The table has to be of pairs, and any diagonal is ignored. It's only read.
+
+```stet
+import local/pairtable { Table, pairs }
+
+fn main() {
+  places = [0.0, 11.0, 2.0, 18.0, 6.0]
+  var distances = Table.filled_by(pairs, 5, pair => (places[pair[0]] - places[pair[1]]).abs())
+  history = distances.cluster_mean()
+  for step in history.steps {
+    Console.print("{step.first} + {step.second} at {step.distance.to_fixed(1)}: {step.size} items")
+  }
+  // 0 + 2 at 2.0: 2 items
+  // 5 + 4 at 5.0: 3 items
+  // 1 + 3 at 7.0: 2 items
+  // 6 + 7 at 11.8: 5 items
+
+  Console.print("{history.cut_into(3)}")  // [0, 1, 0, 2, 0]
+  Console.print("{history.cut_at(7.0)}")  // [0, 1, 0, 1, 0]
+  distances.reorder(history.order())  // The order is [0, 2, 4, 1, 3].
+}
+```
+The linkage gives a new cluster's distance to each other one. Say its first and second parts have a and b items, are d apart, and are x and y from a cluster of c items.
+
+| Call | Linkage | Distances |
+|-|-|-|
+| `cluster_nearest()`, `cluster_farthest()` | The smaller or larger of x and y | Whole numbers or floats |
+| `cluster_mean()` | (ax + by) / (a + b), never rounded to outside x and y | Floats |
+| `cluster_ward()` | The square root of ((a+c)x² + (b+c)y² − cd²) / (a+b+c) | Floats that are finite and not negative |
+| `cluster_by(rule)` | `rule(x, y, d, a, b, c)`, which may fail, or answer less than d | Whole numbers or floats |
+
+Each returns a `History`, which doesn't need the table any more.
+
+| Call | What it does |
+|-|-|
+| `steps`, `item_count` | Each `Step` has `first`, `second`, `distance` and `size`. Items keep their numbers, and step k makes cluster `item_count + k`. |
+| `cut_into(group_count)` | Returns each item's group number after the first `item_count - group_count` steps. |
+| `cut_at(limit)` | Does the same for the steps before the first one that's above a distance. |
+| `order()` | Lists the items for `reorder`, with each step's first part directly before its second. |
+
+- **Leaders.** A cluster's leader is its lowest item. Of equally close pairs of clusters, the one whose leaders' cell comes first is joined, and its first part has the lower leader. Your rule is asked about the other clusters in order of their leaders, and groups are numbered from 0 in that order.
+- **Failures.** Clustering fails with your rule's failure, or a `ClusterProblem`: `not_pairs`, `nan_distance(pair)` or `unfit_for_ward(pair)` for the first such pair in cell order, or `nan_at_step(step)` if the linkage gives NaN. A cut fails with a `CutProblem`: `bad_group_count(count)` unless that's from 1 to `item_count` (or 0, if there are no items), or `nan_limit`. As with other callbacks, you can't `catch e` on a call whose rule can fail with a `ClusterProblem` of its own.
+- **Speed.** The time grows with the number of cells, whatever the distances. 10,000 points in a plane took 4 to 5 s with each named linkage, and 2 s when most distances tied. It needs a copy of the cells, and about half a byte more for each.
 
 ## What's proved
 These hold for every group size and number of items, with or without repeats.

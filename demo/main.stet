@@ -1,5 +1,5 @@
-// Clusters some cities by road distance. It keeps merging the two closest clusters, and a cluster's
-// distance to another is the mean of the distances between their cities.
+// Clusters some cities by road distance. A cluster's distance to another is the mean of the
+// distances between their cities.
 
 import pairtable { Mismatch, Table }
 
@@ -14,28 +14,29 @@ const routes: List<List<F64>> = [
   [500.0, 304.0, 470.0, 850.0, 0.0],
 ]
 
-data Cluster { name: Text, size: F64 }
-
 fn mean_of_both_ways(route: Mismatch, there: F64, back: F64) -> F64 {
   Console.print("{cities[route.row]} to {cities[route.column]} is {there} km, and {back} km back")
   (there + back) / 2.0
 }
 
+fn print_groups(title: Str, groups: [Int]) {
+  var names = Map<Int, List<Text>>()
+  for city, group in groups { names.get_or_insert(group, []).push(cities[city]) }
+  Console.print("{title}: {names.map((_, group) => group.join(", ")).join(" | ")}")
+}
+
 fn main() {
-  var distances = Table.from_square_reconciled(routes, :drop_diagonal, mean_of_both_ways)
-  var clusters = cities.map(name => Cluster { name, size: 1.0 })
+  distances = Table.from_square_reconciled(routes, :drop_diagonal, mean_of_both_ways)
+  history = distances.cluster_mean()
 
-  while distances.cells.find_min_by(km => km) is some(closest) {
-    members = distances.members_of(closest) else panic("the cell was just found")
-    (kept, dropped) = (members[0], members[1])
-    (a, b) = (clusters[kept], clusters[dropped])
-    Console.print("{distances.cells[closest].to_fixed(0)} km: {a.name} + {b.name}")
-
-    size = a.size + b.size
-    distances.merge_items(kept, dropped, (_, km) => (km[0] * a.size + km[1] * b.size) / size)
-
-    // The table only knows items by their numbers, so the list gets the same changes.
-    clusters[kept] = Cluster { name: "({a.name}, {b.name})", size }
-    clusters.remove(dropped)
+  // Each step makes the cluster with the next number, so its name goes at the end.
+  var names = copy cities
+  for step in history.steps {
+    (first, second) = (names[step.first], names[step.second])
+    Console.print("{step.distance.to_fixed(0)} km: {first} + {second}")
+    names.push("({first}, {second})")
   }
+
+  print_groups("Two groups", history.cut_into(2))
+  print_groups("Cut at 420 km", history.cut_at(420.0))
 }

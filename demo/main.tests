@@ -1,6 +1,6 @@
 import system { FakeLog, FakeStdout }
 
-test "the closest clusters are merged first" {
+test "the closest clusters are merged first, and then cut into groups" {
   var stdout = FakeStdout.new()
   code = with Console = edit stdout, Log = FakeLog.new() { main() }
   expect code == 0
@@ -11,5 +11,7 @@ test "the closest clusters are merged first" {
     "405 km: (Amsterdam, Brussels) + Paris",
     "450 km: Lyon + Milan",
     "825 km: ((Amsterdam, Brussels), Paris) + (Lyon, Milan)",
+    "Two groups: Amsterdam, Brussels, Paris | Lyon, Milan",
+    "Cut at 420 km: Amsterdam, Brussels, Paris | Lyon | Milan",
   ]
 }

@@ -71,10 +71,12 @@ fn join_all<T: Owned + Copy + Ordered, E>(
   // Each leader's cluster has its number and size in these.
   var numbers = List.filled_by(count, item => item), sizes = List.filled(count, 1)
   var steps = List<Step<T>>(), tiles = Tiles.new(triangle)
-  while tiles.closest() is some(Link { distance, first, second }) {
+  while tiles.closest(proof_only(triangle)) is some(Link { distance, first, second }) {
     (a, b) = (sizes[first], sizes[second])
+    spec before = triangle
     triangle.is_leader[second] = false
-    tiles.update(triangle, second)
+    tiles.update(triangle, second, proof_only(before))
+    spec without_second = triangle
     for other in 0..count {
       if other == first or not triangle.is_leader[other] { continue }
       (x, y) = (triangle.distance(first, other), triangle.distance(second, other))
@@ -83,7 +85,7 @@ fn join_all<T: Owned + Copy + Ordered, E>(
       triangle.set_distance(first, other, linked)
     }
 
-    tiles.update(triangle, first)
+    tiles.update(triangle, first, proof_only(without_second))
     steps.push(Step { first: numbers[first], second: numbers[second], distance, size: a + b })
     numbers[first] = count + steps.size - 1
     sizes[first] = a + b

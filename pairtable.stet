@@ -2,7 +2,13 @@
 
 pub module
 
-part clustering, merging, square, proofs/swapping, proofs/removing, proofs/merging
+part clustering
+part merging
+part square
+part proofs/swapping
+part proofs/removing
+part proofs/merging
+part proofs/clustering
 
 import ./counting { group_count, small_counts }
 import ./history { is_nan }

@@ -4,7 +4,7 @@
 import ./numbering { Numbering, cell_has_its_members }
 import ./pairtable {
   Diagonal, Gap, Mismatch, Shape, Table, items_left, mix_of, mix_cell, mixes_have_cells, others_in,
-  cells_to_merge, count_mismatches, is_mismatch,
+  cells_to_merge, count_mismatches, is_mismatch, History,
 }
 import ./ranking { ranks_differ }
 
@@ -553,6 +553,50 @@ spec fn are_in_reading_order(calls: [Mismatch], rows: [List<Int>]) -> Bool {
     is_mismatch(rows, place.row, place.column)
       and count_mismatches(rows, place.row, place.column) == at
   }
+}
+
+fn look_up_whole(answers: Answers<[Int; 6]>, arguments: [Int; 6]) -> Int fails Refused {
+  answers.get(arguments) else fail Refused {}
+}
+
+// This has the claims of `cluster_by` proved for whole numbers, whatever the rule.
+pub fn cluster_whole_numbers(table: Table<Int>, answers: Answers<[Int; 6]>) -> History<Int> {
+  claim never panics
+  claim terminates
+
+  table.cluster_by((x, y, d, a, b, c) => look_up_whole(answers, [x, y, d, a, b, c]))
+}
+
+// A float can't be a key, so these answers go by its bits.
+pub type FloatAnswers = Map<([u64; 3], [Int; 3]), F64>
+
+fn look_up_float(answers: FloatAnswers, x: F64, y: F64, d: F64, a: Int, b: Int, c: Int) -> F64
+    fails Refused {
+  answers.get(([x.bits(), y.bits(), d.bits()], [a, b, c])) else fail Refused {}
+}
+
+// This does the same for floats.
+pub fn cluster_floats(table: Table<F64>, answers: FloatAnswers) -> History<F64> {
+  claim never panics
+  claim terminates
+
+  table.cluster_by((x, y, d, a, b, c) => look_up_float(answers, x, y, d, a, b, c))
+}
+
+// Every table of pairs of whole numbers can be clustered by nearest and by farthest.
+pub fn cluster_any_pairs(table: Table<Int>) -> (History<Int>, History<Int>) {
+  claim never panics
+  claim terminates
+  claim succeeds == (table.shape().group_size == 2)
+
+  (table.cluster_nearest(), table.cluster_farthest())
+}
+
+pub fn cluster_by_arithmetic(table: Table<F64>, is_ward: Bool) -> History<F64> {
+  claim never panics
+  claim terminates
+
+  if is_ward { table.cluster_ward() } else { table.cluster_mean() }
 }
 
 // These calls give the generic functions a type and a closure to be proved for. They also rule out

@@ -104,6 +104,7 @@ fn Table.join_all<T: Owned + Copy + Ordered, E>(
     invariant triangle.is_valid() and triangle.rows.size == count and tiles.are_up_to_date(triangle)
     invariant steps.size + triangle.is_leader.count(is_leader => is_leader) == count
     invariant sizes.sum() == count and every size in sizes { size >= 0 }
+    invariant history.are_parts_earlier(count, steps)
     invariant count == 0 or triangle.is_leader[0]
     invariant tracks_clusters(count, steps, triangle.is_leader, numbers, sizes)
     invariant @tracks_distances(steps, triangle, numbers, rule)

@@ -6,6 +6,8 @@
 const rescale = 2.0.powi(600)
 
 pub inline fn mean(x: F64, y: F64, a: F64, b: F64) -> F64 {
+  claim result.is_nan() or x.is_nan() or y.is_nan() or x <= result <= y or y <= result <= x
+
   var average = (a * x + b * y) / (a + b)
 
   // The products can overflow, though the mean of finite numbers can't.

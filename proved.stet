@@ -599,6 +599,59 @@ pub fn cluster_by_arithmetic(table: Table<F64>, is_ward: Bool) -> History<F64> {
   if is_ward { table.cluster_ward() } else { table.cluster_mean() }
 }
 
+// Doing some steps and then some more is the same as doing them all.
+proof fn steps_add_up(history: History<Int>, cluster: Int, start: Int, middle: Int, end: Int) {
+  require 0 <= start <= middle <= end <= history.steps.size
+  decreases middle - start
+  claim history.cluster_after(cluster, start, end)
+    == history.cluster_after(history.cluster_after(cluster, start, middle), middle, end)
+
+  if start < middle {
+    steps_add_up(history, cluster, start + 1, middle, end)
+    steps_add_up(history, history.item_count + start, start + 1, middle, end)
+  }
+}
+
+// A cut gives each item one group, and a cut into fewer groups never splits a group of a finer one.
+pub fn cut_twice(
+  history: History<Int>,
+  more: Int,
+  fewer: Int,
+  i: Size,
+  j: Size,
+) -> (List<Int>, List<Int>) {
+  require fewer <= more, i < j < history.item_count
+  claim never panics
+  claim terminates
+  claim if succeeds {
+    result.0.size == history.item_count
+      and result.1.size == history.item_count
+      and if result.0[i] == result.0[j] { result.1[i] == result.1[j] }
+  }
+
+  (finer, coarser) = (history.cut_into(more), history.cut_into(fewer))
+  proof {
+    steps_add_up(history, i, 0, history.item_count - more, history.item_count - fewer)
+    steps_add_up(history, j, 0, history.item_count - more, history.item_count - fewer)
+  }
+
+  (finer, coarser)
+}
+
+pub fn cut_whole_numbers(history: History<Int>, limit: Int) -> List<Int> {
+  claim never panics
+  claim terminates
+
+  history.cut_at(limit)
+}
+
+pub fn cut_floats(history: History<F64>, group_count: Int, limit: F64) -> (List<Int>, List<Int>) {
+  claim never panics
+  claim terminates
+
+  (history.cut_into(group_count), history.cut_at(limit))
+}
+
 // These calls give the generic functions a type and a closure to be proved for. They also rule out
 // panics and endless loops, which the other claims say nothing about.
 

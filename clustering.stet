@@ -173,7 +173,8 @@ fn link_to_others<T: Owned + Copy + Ordered, E>(
   spec before = triangle
   (a, b) = (sizes[link.first], sizes[link.second])
   for other in 0..sizes.size {
-    invariant triangle.is_valid() and triangle.is_leader == before.is_leader
+    // The leaders before `other` have the rule's answers, and no other cell has changed.
+    invariant is_linked_below(triangle, before, link, sizes, other, rule)
     invariant every high in 0..sizes.size {
       every low in 0..high {
         if not (low == link.first and high < other and before.is_leader[high])
@@ -182,8 +183,6 @@ fn link_to_others<T: Owned + Copy + Ordered, E>(
         }
       }
     }
-
-    invariant is_linked_below(triangle, before, link, sizes, other, rule)
 
     if other == link.first or not triangle.is_leader[other] { continue }
     (x, y) = (triangle.distance(link.first, other), triangle.distance(link.second, other))

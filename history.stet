@@ -65,7 +65,6 @@ fn History.groups_after(self, step_count: Size) -> List<Int> {
   // Going back through the steps, each cluster ends up wherever the one that it's a part of does.
   var ends_in = List.filled_by(@item_count + step_count, cluster => cluster)
   for k in reverse 0..step_count {
-    invariant ends_in.size == @item_count + step_count
     invariant every cluster, end in ends_in { end == @cluster_after(cluster, k, step_count) }
 
     whole = ends_in[@item_count + k]

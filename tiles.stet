@@ -4,8 +4,8 @@
 // covered with larger tiles in turn, up to one that covers everything. A step changes the rows and
 // columns of two items, so only the tiles that those cross are searched again.
 //
-// That takes the same time whatever the distances are. Remembering each row's nearest cluster
-// doesn't: if many rows have the same one, they may all have to be searched again at every step.
+// So no distances can make a step slow. They could if each row just remembered its nearest cluster:
+// where many rows have the same one, they may all have to be searched again at every step.
 
 part proofs/tiles
 
@@ -27,19 +27,15 @@ pub fn Tiles.new<T: Owned + Copy + Ordered>(triangle: Triangle<T>) -> Tiles<T> {
 
   var tiles = Tiles<T> { levels: [] }, size = triangle.rows.size
   loop {
+    // Each level is made from the finished one below it.
     invariant tiles.are_right_below(triangle, tiles.levels.size)
     invariant size == line_count(triangle.rows.size, tiles.levels.size)
-    invariant tiles.levels.size + size <= triangle.rows.size
     decreases size
 
     size = size.ceil_div(width)
     level = tiles.levels.size
     var grid = Grid<T>()
     for row in 0..size {
-      invariant grid.size == row and every done in 0..row {
-        is_right_row(grid[done], triangle, level + 1, done) and grid[done].size == done + 1
-      }
-
       var links = List<Link<T>?>()
       for column in 0..row + 1 {
         invariant links.size == column and is_right_row(links, triangle, level + 1, row)
@@ -63,7 +59,6 @@ pub fn Tiles.closest<T: Owned + Copy + Ordered>(
   proved require @are_up_to_date(triangle)
   claim triangle.is_closest(result)
 
-  prove is_right_grid(@levels[@levels.size - 1], triangle, @levels.size)
   prove every item in 0..triangle.rows.size {
     line_of(item, @levels.size) == 0 and @levels[@levels.size - 1].size == 1
   } by {
@@ -75,6 +70,7 @@ pub fn Tiles.closest<T: Owned + Copy + Ordered>(
 }
 
 // Catches up with a change to one item's distances, or with its no longer being a leader.
+// `before` is the triangle as it was, which only the proof needs.
 pub fn Tiles.update<T: Owned + Copy + Ordered>(
   edit self,
   triangle: Triangle<T>,
@@ -91,21 +87,16 @@ pub fn Tiles.update<T: Owned + Copy + Ordered>(
   is_gone = not triangle.is_leader[item]
   var line = item
   for level in 0..@levels.size {
-    invariant @levels.size == was.size and line == line_of(item, level)
+    // The levels below have caught up, and the rest are still right for `before`.
     invariant @are_right_below(triangle, level)
+    invariant @levels.size == was.size and line == line_of(item, level)
     invariant every above in level..was.size { identical(@levels[above], was[above]) }
 
     line /= width
-    spec below = @levels
     prove is_right_grid(@levels[level], before, level + 1)
     proof line_exists(item, triangle.rows.size, level + 1)
     proof other_tiles_are_unchanged(@levels[level], triangle, before, item, level + 1)
     for other in 0..@levels[level].size {
-      invariant @levels.size == was.size and every at in 0..was.size {
-        if at != level { identical(@levels[at], below[at]) }
-      }
-
-      invariant has_shape(@levels[level], triangle.rows.size, level + 1)
       invariant every r in 0..@levels[level].size {
         every c in 0..r + 1 {
           if (r == line and c >= other) or (c == line and r >= other) {
@@ -153,7 +144,6 @@ fn Tiles.search<T: Owned + Copy + Ordered>(
   if level == 0 {
     search_cells(triangle, row, column)
   } else {
-    proof right_grid_is_comparable(@levels[level - 1], triangle, level)
     best = search_tiles(@levels[level - 1], row, column)
     proof closest_of_tiles_is_closest(best, @levels[level - 1], triangle, level, row, column)
     best
@@ -170,8 +160,6 @@ fn search_cells<T: Owned + Copy + Ordered>(
 
   var best: Link<T>? = none
   for second in row * width..min((row + 1) * width, triangle.rows.size) {
-    invariant is_closest_so_far(best, triangle, row, column, second, 0)
-
     if not triangle.is_leader[second] { continue }
     cells = triangle.rows[second]
     for first in column * width..min((column + 1) * width, second) {
@@ -195,8 +183,6 @@ fn search_tiles<T: Owned + Copy + Ordered>(below: Grid<T>, row: Size, column: Si
 
   var best: Link<T>? = none
   for inner_row in row * width..min((row + 1) * width, below.size) {
-    invariant leads_so_far(best, below, row, column, inner_row, 0)
-
     for inner_column in column * width..min((column + 1) * width, inner_row + 1) {
       invariant leads_so_far(best, below, row, column, inner_row, inner_column)
 

@@ -139,9 +139,6 @@ proof fn closest_link_is_next_step<T: Owned + Copy + Ordered, E>(
   require table.tracks_distances(steps, triangle, numbers, rule)
   require table.are_steps_by_hand(steps, rule)
   claim table.are_steps_by_hand(steps + [step], rule)
-
-  prove table.is_next_step(steps, step, rule)
-  prove identical((steps + [step])[..steps.size], steps)
 }
 
 proof fn step_renames_clusters<T: Owned>(
@@ -164,8 +161,6 @@ proof fn step_renames_clusters<T: Owned>(
     numbers.with_item_at(first, count + steps.size),
     sizes.with_item_at(first, step.size).with_item_at(second, 0),
   )
-
-  prove identical((steps + [step])[..steps.size], steps)
 }
 
 proof fn step_links_clusters<T: Owned + Copy + Ordered, E>(
@@ -194,8 +189,6 @@ proof fn step_links_clusters<T: Owned + Copy + Ordered, E>(
     numbers.with_item_at(link.first, table.item_count() + steps.size),
     rule,
   )
-
-  prove identical((steps + [step])[..steps.size], steps)
 }
 
 proof fn one_leader_is_left<T: Owned + Ordered>(triangle: Triangle<T>) {
@@ -203,7 +196,4 @@ proof fn one_leader_is_left<T: Owned + Ordered>(triangle: Triangle<T>) {
     triangle.is_closest(none),
     triangle.rows.size == 0 or triangle.is_leader[0]
   claim triangle.is_leader.count(is_leader => is_leader) == min(triangle.rows.size, 1)
-
-  prove every item in 1..triangle.rows.size { not triangle.are_leaders(0, item) }
-  prove every item in 1..triangle.rows.size { not triangle.is_leader[item] }
 }

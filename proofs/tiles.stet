@@ -149,15 +149,6 @@ proof fn lines_are_in_order(first: Int, second: Int, depth: Int) {
   claim line_of(first, depth) <= line_of(second, depth)
 }
 
-proof fn right_grid_is_comparable<T: Owned + Ordered>(
-  grid: Grid<T>,
-  triangle: Triangle<T>,
-  depth: Int,
-) {
-  require triangle.is_valid(), is_right_grid(grid, triangle, depth)
-  claim is_comparable(grid)
-}
-
 proof fn closest_of_tiles_is_closest<T: Owned + Ordered>(
   best: Link<T>?,
   below: Grid<T>,
@@ -169,12 +160,6 @@ proof fn closest_of_tiles_is_closest<T: Owned + Ordered>(
   require depth >= 0, triangle.is_valid(), is_right_grid(below, triangle, depth)
   require leads_so_far(best, below, row, column, below.size, 0)
   claim is_closest_in(best, triangle, depth + 1, row, column)
-
-  prove if best is some(link) {
-    triangle.has_link(link)
-      and line_of(link.second, depth + 1) == row
-      and line_of(link.first, depth + 1) == column
-  }
 
   prove every second in 0..triangle.rows.size {
     every first in 0..second {

@@ -102,7 +102,7 @@ Each returns a `History`, which doesn't need the table any more.
 - **Speed.** The time grows with the number of cells, whatever the distances. 10,000 points in a plane took 4 to 5 s with each named linkage, and 2 s when most distances tied. It needs a copy of the cells, and about half a byte more for each.
 
 ## What's proved
-These hold for every group size and number of items, with or without repeats.
+These hold for every group size and number of items, with or without repeats. Clustering has a list of its own, after them.
 - Every ordering of the same members reaches the same cell, and no other members do.
 - Cell numbers have no gaps, and each converts back to its members.
 - A value that's set, or replaced through `get` or `get_cell`, is read back, and no other value changes. A row has the values that `get` returns.
@@ -116,15 +116,26 @@ These hold for every group size and number of items, with or without repeats.
 - A refusal's `Problem` is true of your input, and `NotSquare` describes the first row of the wrong size.
 - Every call of a Table or a Numbering finishes, and doesn't panic. That leaves out an import of over 2^28 rows, which no memory could hold.
 
+For clustering:
+- `cluster_by` takes steps until one cluster is left. Each joins the two closest clusters, ties included, by the distances that your table and your rule give, and lists the right parts, distance and size.
+- Your table doesn't change. The compiler sees to that, since clustering can only read it.
+- `cluster_by` and `cluster_ward` refuse a table that isn't of pairs, or has a NaN between two items. A refusal of the table is true of it, and names the first bad pair in cell order. Nearest and farthest refuse no table of pairs of Int.
+- A mean that isn't NaN is never outside x and y.
+- A cut gives each item one group. Two items share it just when the cut's steps put them in one cluster, and groups are numbered in order of their leaders. A cut into fewer groups never splits a group of a finer one. A cut is refused just when its count is out of range or its distance is NaN.
+- Clustering and cuts finish, and don't panic.
+
 ### Where the proofs stop
-- They're for tables of Int. The code is the same for other types, and a few of those are tested.
+- They're for tables of Int, and clustering's are for F64 too. The code is the same for other types, and a few of those are tested.
 - They're for any callback that finishes, doesn't panic, and gives the same arguments the same answer. Callbacks that count their calls are tested.
 - They assume that memory doesn't run out. Speed is only measured.
-- `stet prove` lists some lines as "Not proved, since this program doesn't build their code". The programs that it means are the demo and the script in test/, which don't use every call. The lines are proof steps, and the same run proves them for proved.stet, and fails if one is false. `stet prove proved.stet` checks just the package, and lists none.
+- `stet prove` lists some lines as "Not proved, since this program doesn't build their code". The programs that it means are the demo and the scripts in test/, which don't use every call. The lines are proof steps, and the same run proves them for proved.stet, and fails if one is false. `stet prove proved.stet` checks just the package, and lists none.
 
 ### What's only tested
 - The order of the calls to a merge's rule.
 - That a callback's failure reaches you unchanged, which `Problem` you get when several are true, and the text of each failure.
 - What the four named shapes are, and that the default gap is `:shift_down`.
+- The named linkages. They take their steps by the same code as `cluster_by`, but their formulas are only tested, and so is which distances Ward's finds unfit.
+- How often a linkage's rule is called and in what order, and that `nan_at_step` comes only when it gives NaN, with the right step.
+- That a cut into g groups has exactly g, and everything about `order()`.
 
-The tests also compare the package with a plain model, on small tables with groups of up to four, on a few with groups of up to 17 or thousands of cells, and on generated histories. A script checks tables of millions of cells. Indexes and sums that the compiler doesn't prove in your build are checked at run time.
+The tests also compare the package with a plain model, on small tables with groups of up to four, on a few with groups of up to 17 or thousands of cells, and on generated histories. Clustering is compared with a search of every cell and a merge by hand, on up to 530 items. Scripts check tables of millions of cells, and clusterings of 10,000 items. Indexes and sums that the compiler doesn't prove in your build are checked at run time.

@@ -36,6 +36,11 @@ pub fn Tiles.new<T: Owned + Copy + Ordered>(triangle: Triangle<T>) -> Tiles<T> {
     level = tiles.levels.size
     var grid = Grid<T>()
     for row in 0..size {
+      // The prover can find this by itself, but it takes a long search, which importers repeat.
+      invariant grid.size == row and every done in 0..row {
+        is_right_row(grid[done], triangle, level + 1, done) and grid[done].size == done + 1
+      }
+
       var links = List<Link<T>?>()
       for column in 0..row + 1 {
         invariant links.size == column and is_right_row(links, triangle, level + 1, row)

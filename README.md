@@ -85,7 +85,7 @@ The linkage gives a new cluster's distance to each other one. Say its first and 
 |-|-|-|
 | `cluster_nearest()`, `cluster_farthest()` | The smaller or larger of x and y | Whole numbers or floats |
 | `cluster_mean()` | (ax + by) / (a + b), never rounded to outside x and y | Floats |
-| `cluster_ward()` | The square root of ((a+c)x² + (b+c)y² − cd²) / (a+b+c) | Floats that are finite and not negative |
+| `cluster_ward()` | The square root of ((a+c)x² + (b+c)y² − cd²) / (a+b+c), never rounded to below both x and y, and exactly d if all three are equal | Floats that are finite and not negative |
 | `cluster_by(rule)` | `rule(x, y, d, a, b, c)`, which may fail, or answer less than d | Whole numbers or floats |
 
 Each returns a `History`, which doesn't need the table any more.

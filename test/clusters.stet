@@ -68,7 +68,7 @@ fn check(name: Str, distances: Table<F64>, linkage: Linkage) {
     if not (step.distance - expected).abs() <= 1e-6 * expected { panic("step {k} is wrong") }
 
     // With these linkages, a step that passes over a closer pair is followed by a lower one.
-    if step.distance < previous * (1.0 - 1e-12) { panic("step {k} should have come earlier") }
+    if step.distance < previous { panic("step {k} should have come earlier") }
     previous = step.distance
     clusters.push(first + second)
     within.push(parts.0 + parts.1 + squares)

@@ -40,6 +40,44 @@ test "the mean of equal distances is exactly that distance" {
     == [(0, 1, d, 2), (5, 2, d, 3), (6, 3, d, 4), (7, 4, d, 5)]
 }
 
+test "Ward's keeps a tie, so a cut at that distance leaves one group" {
+  expect steps_of(Table.filled(pairs, 3, 1.7).cluster_ward()) == [(0, 1, 1.7, 2), (3, 2, 1.7, 3)]
+
+  history = Table.filled(pairs, 4, 0.3).cluster_ward()
+  expect steps_of(history) == [(0, 1, 0.3, 2), (4, 2, 0.3, 3), (5, 3, 0.3, 4)]
+  expect history.cut_at(0.3) == [0, 0, 0, 0]
+}
+
+test "Ward's of equal distances is exactly that distance, as F64 or F32" {
+  d = each(0.0, 0.1, 0.7, 1e200, 1e-200, F64.max_value(), F64.from_bits(1))
+  expect Table.filled(pairs, 40, d).cluster_ward().steps.all(step => step.distance == d)
+
+  narrow = each(F32(0.1), F32(1.7), F32.max_value(), F32.from_bits(1))
+  expect Table.filled(pairs, 40, narrow).cluster_ward().steps.all(step => step.distance == narrow)
+}
+
+test "Ward's keeps a tie between answers that have passed the largest float" {
+  twins = Table.filled_by(pairs, 6, pair => {
+    if pair[0] / 2 == pair[1] / 2 { 0.0 } else { F64.max_value() }
+  })
+
+  expect twins.cluster_ward().steps.map(step => step.distance)
+    == [0.0, 0.0, 0.0, infinity, infinity]
+}
+
+test "away from a tie, Ward's has the formula's exact bits" {
+  expect steps_of(float_table(5, line).cluster_ward())
+    == [(0, 2, 2.0, 2), (1, 4, 5.0, 2), (5, 6, 10.606601717798215, 4), (7, 3, 16.76007159889241, 5)]
+}
+
+test "Ward's steps never go down, though the distances differ only in their last bits" (seed: u64) {
+  var rng = random.new(seed)
+  least = (1.0 + rng.float()) * each(1.0, 1e200, 1e-200, 1e-320)
+  distances = Table.filled_by(pairs, 12, _ => F64.from_bits(least.bits() + u64(rng.below(3))))
+  steps = distances.cluster_ward().steps
+  for k in 1..steps.size { expect steps[k - 1].distance <= steps[k].distance }
+}
+
 test "mean takes negative and infinite distances, and Ward's refuses them" {
   distances = Table<F64>.from_cells(pairs, 3, [infinity, -1.0, infinity])
   expect steps_of(distances.cluster_mean()) == [(0, 2, -1.0, 2), (3, 1, infinity, 3)]
@@ -91,9 +129,19 @@ test "mean and Ward's cluster as they would by hand" (seed: u64, size: u8, sprea
     ((F64(a) * x + F64(b) * y) / F64(a + b)).clamp(min(x, y), max(x, y))
   })
 
-  expect steps_of(distances.cluster_ward()) == cluster_by_hand(distances, (x, y, d, a, b, c) => {
-    ((F64(a + c) * (x * x) + F64(b + c) * (y * y) - F64(c) * (d * d)) / F64(a + b + c)).sqrt()
-  })
+  expect steps_of(distances.cluster_ward()) == cluster_by_hand(distances, ward_by_hand)
+}
+
+test "Ward's clusters near ties as it would by hand" (seed: u64) {
+  var rng = random.new(seed)
+  least = 1.0 + rng.float()
+  distances = Table.filled_by(pairs, 12, _ => F64.from_bits(least.bits() + u64(rng.below(3))))
+  expect steps_of(distances.cluster_ward()) == cluster_by_hand(distances, ward_by_hand)
+}
+
+fn ward_by_hand(x: F64, y: F64, d: F64, a: Int, b: Int, c: Int) -> F64 {
+  sum = F64(a + c) * (x * x) + F64(b + c) * (y * y) - F64(c) * (d * d)
+  if x == y and y == d { d } else { max((sum / F64(a + b + c)).sqrt(), min(x, y)) }
 }
 
 // This goes by what the two linkages mean, and not by their formulas.

@@ -3,6 +3,7 @@
 pub module
 
 part clustering
+part entries
 part merging
 part square
 part proofs/swapping

@@ -38,6 +38,7 @@ A table's shape is `pairs`, `triples`, `pairs_with_repeats`, `triples_with_repea
 | `Table.from_square_reconciled(rows, diagonal, reconcile)` | Stores `reconcile(mismatch, above, below)` for each pair that differs. |
 | `get(members)`, `get_cell(number)` | Returns the value, which you can change in place, or none if there's no such cell. |
 | `set(members, value)` | Replaces a value. |
+| `set_many(entries)` | Replaces a value for each `(members, value)` in a list, or fails with the first `BadEntry`. |
 | `cell_of(members)`, `members_of(number)` | Converts between members and cell numbers. |
 | `cells`, `item_count()`, `shape()` | The values in cell order, the number of items, and the shape. |
 | `row(others)` | Lists the value that `others` have with each item: `row([2])` for pairs, or `row([2, 5])` for triples. |
@@ -55,6 +56,30 @@ A table's shape is `pairs`, `triples`, `pairs_with_repeats`, `triples_with_repea
 - **Merging.** `rule(others, values)` is called for each of the merged item's cells. `others` is the cell's other members, by their old numbers, and `values` is what they had with `kept` and with `dropped`. A cell that repeats the merged item gets more: the diagonal of pairs gets (kept, kept), (kept, dropped) and (dropped, dropped). Without repeats, a cell that held both items is removed, and the rule doesn't see it.
 - **The gap.** By default (`:shift_down`) later items move down by one, as with a List's `remove`, which can move every cell. `:move_last` gives the last item the free number, as `swap_remove` does, and only touches those two items' cells.
 - **Speed.** For 10,000 items, which is 50 million pairs, filling or importing took about 0.3 s, a removal 0.05 s, reordering 2 s, and merging them all into one with `:move_last` 3 s.
+
+## Setting a list
+`set_many` sets a whole list or none of it. It works for every shape and every kind of value, and never adds items.
+
+```stet
+import local/pairtable { Table, pairs }
+
+fn main() {
+  var scores = Table<Int>.from_cells(pairs, 4, [1, 2, 3, 4, 5, 6])
+  scores.set_many([([1, 3], 50), ([0, 1], 10)])
+  Console.print("{scores.cells}")  // [10, 2, 3, 4, 50, 6]
+
+  scores.set_many([([2, 3], 60), ([0, 2], 20), ([3, 2], 70)]) catch bad {
+    Console.print("{bad}")  // can't set entry 2: entry 0 has already listed its group
+    if bad.problem is :already_listed(earlier) {
+      Console.print("see lines {earlier + 1} and {bad.position + 1}")  // see lines 1 and 3
+    }
+  }
+
+  Console.print("{scores.cells}")  // [10, 2, 3, 4, 50, 6]
+}
+```
+- **Failures.** A `BadEntry` has the first bad entry's `position`, counted from 0, and its `problem`, which is an `EntryProblem`. That's `refused(reason)` with the `Problem` that `set` would give, or `already_listed(position)` if an earlier entry has the same members, in any order and with any value.
+- **Speed.** Time and memory grow with the list's length, and not with the table's size. 10,000 lists of ten took 3 ms in all on a table of 10,000 items, and one list of a million entries took 0.05 s.
 
 ## Clustering
 Each item starts as a cluster, and each step joins the two closest, until one is left. The table has to be of pairs, and any diagonal is ignored. It's only read.

@@ -79,6 +79,65 @@ pub fn set_then_get(edit table: Table<Int>, members: [Int], value: Int, other: [
   }
 }
 
+// After a list is set, every ordering of a listed group reads its value, and no other value has
+// changed. A list that's refused changes nothing.
+pub fn set_many_then_get(edit table: Table<Int>, entries: [(List<Int>, Int)], members: [Int]) {
+  claim never panics
+  claim terminates
+  claim table.numbering == old table.numbering
+  claim if succeeds {
+    every entry in entries {
+      if is_permutation(members, entry.0) { table.get(members) == entry.1 }
+    }
+  }
+
+  claim if fails or every entry in entries { not is_permutation(members, entry.0) } {
+    table.get(members) == (old table).get(members)
+  }
+
+  table.set_many(entries)
+  prove every entry in entries {
+    is_permutation(members, entry.0)
+      == (table.numbering.find_cell(members) == table.numbering.find_cell(entry.0))
+  } by {
+    cells_tell_groups_apart(table.numbering, entry.0, members)
+  }
+}
+
+// A list is accepted just when each entry's members have a cell, and no group is there twice, in
+// any order.
+pub fn set_many_or_refuse(edit table: Table<Int>, entries: [(List<Int>, Int)]) {
+  claim succeeds == every at, entry in entries {
+    table.numbering.has_cell(entry.0)
+      and every earlier in 0..at { not is_permutation(entry.0, entries[earlier].0) }
+  }
+
+  prove every at, entry in entries {
+    every earlier in 0..at {
+      if table.numbering.has_cell(entry.0) {
+        is_permutation(entry.0, entries[earlier].0)
+          == (table.numbering.find_cell(entry.0) == table.numbering.find_cell(entries[earlier].0))
+      }
+    }
+  } by {
+    if table.numbering.has_cell(entry.0) {
+      cells_tell_groups_apart(table.numbering, entry.0, entries[earlier].0)
+    }
+  }
+
+  table.set_many(entries)
+}
+
+proof fn cells_tell_groups_apart(numbering: Numbering, group: [Int], other: [Int]) {
+  require numbering.has_cell(group)
+  claim is_permutation(other, group) == (numbering.find_cell(other) == numbering.find_cell(group))
+
+  if is_permutation(other, group) { order_is_ignored(numbering, other, group) }
+  if numbering.find_cell(other) == numbering.find_cell(group) {
+    cells_are_not_shared(numbering, other, group)
+  }
+}
+
 // Changing a value in place through `get` changes the members' cell, and nothing else.
 pub fn edit_by_members(edit table: Table<Int>, members: [Int], value: Int) {
   claim table.numbering == old table.numbering

@@ -44,10 +44,11 @@ pub fn Table.cluster_mean<T: Float + Ordered>(self) -> History<T> fails ClusterP
 pub fn Table.cluster_ward<T: Float + Ordered>(self) -> History<T> fails ClusterProblem {
   claim if succeeds { @is_fit(ward_limits()) }
   claim if fails ClusterProblem(problem) { @has_problem(problem, ward_limits()) }
+  claim if succeeds { never_go_down(result.steps) }
 
-  @join_all(ward_limits(), (x, y, d, a, b, c) => {
-    T(linkages.ward(F64(x), F64(y), F64(d), F64(a), F64(b), F64(c)))
-  })
+  joined = @join_all(ward_limits(), (x, y, d, a, b, c) => linkages.ward(x, y, d, a, b, c))
+  proof ward_never_goes_down(self, joined.steps)
+  joined
 }
 
 // Clusters the items by a linkage of your own. A cluster's leader is its lowest item, and of
@@ -271,6 +272,11 @@ pub spec fn Table.has_problem<T: Owned + Ordered>(
       and is_outside(limits, distance)
     :nan_at_step(_) => @is_fit(limits) and any value: T { value != value }
   }
+}
+
+// Whether each step's distance is at least that of the step before it.
+pub spec fn never_go_down<T: Owned + Ordered>(steps: [Step<T>]) -> Bool {
+  every k in 1..steps.size { steps[k - 1].distance <= steps[k].distance }
 }
 
 // The rest of this file says what it is to cluster by hand. It goes by the clusters' own numbers,

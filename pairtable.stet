@@ -10,6 +10,7 @@ part proofs/swapping
 part proofs/removing
 part proofs/merging
 part proofs/clustering
+part proofs/rising
 
 import ./counting { group_count, small_counts }
 import ./history { is_nan }

@@ -658,6 +658,14 @@ pub fn cluster_by_arithmetic(table: Table<F64>, is_ward: Bool) -> History<F64> {
   if is_ward { table.cluster_ward() } else { table.cluster_mean() }
 }
 
+// This has the claims of Ward's proved for F32 too.
+pub fn cluster_narrow_floats(table: Table<F32>) -> History<F32> {
+  claim never panics
+  claim terminates
+
+  table.cluster_ward()
+}
+
 // Doing some steps and then some more is the same as doing them all.
 proof fn steps_add_up(history: History<Int>, cluster: Int, start: Int, middle: Int, end: Int) {
   require 0 <= start <= middle <= end <= history.steps.size

@@ -50,7 +50,7 @@ A table's shape is `pairs`, `triples`, `pairs_with_repeats`, `triples_with_repea
 | `swap_items(a, b)` | Gives two items each other's numbers, in place. |
 | `Numbering.new(shape, item_count)` | Has `cell_count`, `cell_of`, `find_cell` and `members_of` without any storage, for up to 2^56 cells. |
 
-- **Failures.** A call fails with a `Problem` if it's given an unknown item, a repeat that isn't allowed or a list of the wrong size. Any callback may fail too. Either way, the table is left as it was.
+- **Failures.** A call fails with a `Problem` if it's given an unknown item, a repeat that isn't allowed or a list of the wrong size. `set_many` puts that in a `BadEntry`. Any callback may fail too. Either way, the table is left as it was.
 - **Memory.** A table that doesn't fit in memory ends the program, long before it has enough cells to fail with `too_many_cells`. If a size comes from outside, check `Numbering.new(shape, item_count).cell_count` first. Converting or visiting a cell also takes 8 bytes for each member, so limit the group size too.
 - **Callbacks.** One can't read the table that it's changing, so read what it needs first, such as the distance between the two items that you merge. If it can fail with a `Problem` of its own, the compiler refuses a `catch e` on the call, since it couldn't tell whose that is. Catch it in the calling function's caller, or fail with another type.
 - **Merging.** `rule(others, values)` is called for each of the merged item's cells. `others` is the cell's other members, by their old numbers, and `values` is what they had with `kept` and with `dropped`. A cell that repeats the merged item gets more: the diagonal of pairs gets (kept, kept), (kept, dropped) and (dropped, dropped). Without repeats, a cell that held both items is removed, and the rule doesn't see it.
@@ -131,6 +131,7 @@ These hold for every group size and number of items, with or without repeats. Cl
 - Every ordering of the same members reaches the same cell, and no other members do.
 - Cell numbers have no gaps, and each converts back to its members.
 - A value that's set, or replaced through `get` or `get_cell`, is read back, and no other value changes. A row has the values that `get` returns.
+- After `set_many`, each listed group has its listed value, and every other cell has the value that it had. A list is accepted just when each entry's members have a cell and no group is listed twice, in any order. Otherwise nothing is set, and the failure names the first bad entry, with the reason that `cell_of` gives or the earlier entry for its group.
 - `get`, `get_cell` and `members_of` return none just when there's no such cell.
 - `filled_by` stores the callback's value in each cell. Adding an item does so in the new cells, and leaves every other cell's number and value as they were.
 - After a subset, a new order, a swap or a removal, each group has the value that its items had. A removal loses only the removed item's cells, whichever way it fills the gap.
@@ -146,11 +147,12 @@ For clustering:
 - Your table doesn't change. The compiler sees to that, since clustering can only read it.
 - `cluster_by` and `cluster_ward` refuse a table that isn't of pairs, or has a NaN between two items. A refusal of the table is true of it, and names the first bad pair in cell order. Nearest and farthest refuse no table of pairs of Int.
 - A mean that isn't NaN is never outside x and y.
+- With Ward's, no step's distance is below that of the step before it. Its linkage gives exactly d when x, y and d are equal, and never less than the smaller of x and y.
 - A cut gives each item one group. Two items share it just when the cut's steps put them in one cluster, and groups are numbered in order of their leaders. A cut into fewer groups never splits a group of a finer one. A cut is refused just when its count is out of range or its distance is NaN.
 - Clustering and cuts finish, and don't panic.
 
 ### Where the proofs stop
-- They're for tables of Int, and clustering's are for F64 too. The code is the same for other types, and a few of those are tested.
+- They're for tables of Int, and clustering's are for F64 too. Ward's are for F64 and F32. The code is the same for other types, and a few of those are tested.
 - They're for any callback that finishes, doesn't panic, and gives the same arguments the same answer. Callbacks that count their calls are tested.
 - They assume that memory doesn't run out. Speed is only measured.
 - `stet prove` lists some lines as "Not proved, since this program doesn't build their code". The programs that it means are the demo and the scripts in test/, which don't use every call. The lines are proof steps, and the same run proves them for proved.stet, and fails if one is false. `stet prove proved.stet` checks just the package, and lists none.
@@ -158,9 +160,10 @@ For clustering:
 ### What's only tested
 - The order of the calls to a merge's rule.
 - That a callback's failure reaches you unchanged, which `Problem` you get when several are true, and the text of each failure.
+- That the reason in a `BadEntry` is the very one that `set` gives.
 - What the four named shapes are, and that the default gap is `:shift_down`.
 - The named linkages. They take their steps by the same code as `cluster_by`, but their formulas are only tested, and so is which distances Ward's finds unfit.
 - How often a linkage's rule is called and in what order, and that `nan_at_step` comes only when it gives NaN, with the right step.
 - That a cut into g groups has exactly g, and everything about `order()`.
 
-The tests also compare the package with a plain model, on small tables with groups of up to four, on a few with groups of up to 17 or thousands of cells, and on generated histories. Clustering is compared with a search of every cell and a merge by hand, on up to 530 items. Scripts check tables of millions of cells, and clusterings of 10,000 items. Indexes and sums that the compiler doesn't prove in your build are checked at run time.
+The tests also compare the package with a plain model, on small tables with groups of up to four, on a few with groups of up to 17 or thousands of cells, and on generated histories. `set_many` is compared with setting the entries one by one. Clustering is compared with a search of every cell and a merge by hand, on up to 530 items. Scripts check tables of millions of cells, a list of a million entries, and clusterings of 10,000 items. Indexes and sums that the compiler doesn't prove in your build are checked at run time.

@@ -50,8 +50,9 @@ A table's shape is `pairs`, `triples`, `pairs_with_repeats`, `triples_with_repea
 | `swap_items(a, b)` | Gives two items each other's numbers, in place. |
 | `Numbering.new(shape, item_count)` | Has `cell_count`, `cell_of`, `find_cell` and `members_of` without any storage, for up to 2^56 cells. |
 
+- **Cell order.** Cells are ordered by their highest member, then by their next highest, and so on. For pairs that's [0, 1], [0, 2], [1, 2], [0, 3], [1, 3], [2, 3]. SciPy's `pdist` and R's `dist` use another order, and `from_cells` can't tell if you give it theirs.
 - **Failures.** A call fails with a `Problem` if it's given an unknown item, a repeat that isn't allowed or a list of the wrong size. `set_many` puts that in a `BadEntry`. Any callback may fail too. Either way, the table is left as it was.
-- **Memory.** A table that doesn't fit in memory ends the program, long before it has enough cells to fail with `too_many_cells`. If a size comes from outside, check `Numbering.new(shape, item_count).cell_count` first. Converting or visiting a cell also takes 8 bytes for each member, so limit the group size too.
+- **Memory.** A table that doesn't fit in memory ends the program, long before it has enough cells to fail with `too_many_cells`. If a size comes from outside, see that it's in range (a negative item count or a group size of 0 panics), and then check `Numbering.new(shape, item_count).cell_count`. Converting or visiting a cell also takes 8 bytes for each member, so limit the group size too.
 - **Callbacks.** One can't read the table that it's changing, so read what it needs first, such as the distance between the two items that you merge. If it can fail with a `Problem` of its own, the compiler refuses a `catch e` on the call, since it couldn't tell whose that is. Catch it in the calling function's caller, or fail with another type.
 - **Merging.** `rule(others, values)` is called for each of the merged item's cells. `others` is the cell's other members, by their old numbers, and `values` is what they had with `kept` and with `dropped`. A cell that repeats the merged item gets more: the diagonal of pairs gets (kept, kept), (kept, dropped) and (dropped, dropped). Without repeats, a cell that held both items is removed, and the rule doesn't see it.
 - **The gap.** By default (`:shift_down`) later items move down by one, as with a List's `remove`, which can move every cell. `:move_last` gives the last item the free number, as `swap_remove` does, and only touches those two items' cells.
@@ -127,42 +128,60 @@ Each returns a `History`, which doesn't need the table any more.
 - **Speed.** The time grows with the number of cells, whatever the distances. 10,000 points in a plane took 4 to 5 s with each named linkage, and 2 s when most distances tied. It needs a copy of the cells, and about half a byte more for each.
 
 ## What's proved
-These hold for every group size and number of items, with or without repeats. Clustering has a list of its own, after them.
+These hold for every group size and number of items, with or without repeats, within the limits under "Where the proofs stop".
+
+Cells and values:
 - Every ordering of the same members reaches the same cell, and no other members do.
 - Cell numbers have no gaps, and each converts back to its members.
-- A value that's set, or replaced through `get` or `get_cell`, is read back, and no other value changes. A row has the values that `get` returns.
-- After `set_many`, each listed group has its listed value, and every other cell has the value that it had. A list is accepted just when each entry's members have a cell and no group is listed twice, in any order. Otherwise nothing is set, and the failure names the first bad entry, with the reason that `cell_of` gives or the earlier entry for its group.
 - `get`, `get_cell` and `members_of` return none just when there's no such cell.
-- `filled_by` stores the callback's value in each cell. Adding an item does so in the new cells, and leaves every other cell's number and value as they were.
-- After a subset, a new order, a swap or a removal, each group has the value that its items had. A removal loses only the removed item's cells, whichever way it fills the gap.
-- After a merge, each of the merged item's cells has what your rule returns for the `others` and `values` that are described above. Every other group has the value that its items had, and the number that's returned is the merged item's. The rule is called as many times as the merged item has cells, or until it fails.
-- `filled_by`, `add_item`, `each` and `each_with` call their callback once for each of their cells, in cell order, with its members. The last two also pass its value. If the callback fails, they fail, and don't call it again.
-- A symmetric square is imported with all its values, apart from a diagonal that you drop. Any other fails at its first mismatch, reading row by row. If you reconcile it, the mismatched cells get your values and the rest get the square's. `reconcile` is called once for each mismatch, in that order, and not after it has failed.
-- A call fails only if its input is invalid, there would be over 2^56 cells, or your callback fails for a cell that's needed. A change that fails leaves the table as it was.
-- A refusal's `Problem` is true of your input, and `NotSquare` describes the first row of the wrong size.
-- Every call of a Table or a Numbering finishes, and doesn't panic. That leaves out an import of over 2^28 rows, which no memory could hold.
+- A value that's set, or replaced through `get` or `get_cell`, is read back, and no other value changes. A row has the values that `get` returns.
+- After `set_many`, each listed group has its listed value, and every other cell has the value that it had.
+- `set_many` accepts a list just when each entry's members have a cell, and no group is listed twice in any order. Otherwise it sets nothing, and names the first bad entry and what's wrong with it.
 
-For clustering:
-- `cluster_by` takes steps until one cluster is left. Each joins the two closest clusters, ties included, by the distances that your table and your rule give, and lists the right parts, distance and size.
+Changing the items:
+- Adding an item leaves every other cell's number and value as they were.
+- After a subset, a new order, a swap or a removal, each group has the value that its items had. A removal loses only the removed item's cells, whichever way it fills the gap.
+- After a merge, each of the merged item's cells has your rule's answer for the `others` and `values` that are described under "Merging". A group that held neither item keeps its value. The call returns the merged item's number.
+
+Importing:
+- A symmetric square is imported with all its values, apart from a diagonal that you drop. Any other fails at its first mismatch, reading row by row.
+- If you reconcile a square, the mismatched cells get your values and the rest get the square's.
+
+Callbacks:
+- `filled_by`, `add_item`, `each` and `each_with` call yours once for each of their cells, in cell order, with its members. The first two store its answer there, and the last two also pass it the cell's value.
+- `reconcile` is called once for each mismatch, row by row. A merge's rule is called as many times as the merged item has cells.
+- If one of those callbacks fails, so does the call, and the callback isn't called again.
+
+Failures, apart from clustering's:
+- A call fails only if its input is invalid, there would be over 2^56 cells, or your callback fails. A change that fails leaves the table as it was.
+- A refusal's `Problem` is true of your input, and `NotSquare` describes the first row of the wrong size.
+- Every call of a Table or a Numbering finishes, and doesn't panic.
+
+Clustering:
+- When `cluster_by` returns a history, its steps go on until one cluster is left. Each joins the two closest clusters, ties included, by the distances that your table and your rule give, and lists the right parts, distance and size.
 - Your table doesn't change. The compiler sees to that, since clustering can only read it.
-- `cluster_by` and `cluster_ward` refuse a table that isn't of pairs, or has a NaN between two items. A refusal of the table is true of it, and names the first bad pair in cell order. Nearest and farthest refuse no table of pairs of Int.
-- A mean that isn't NaN is never outside x and y.
+- `cluster_by` and `cluster_ward` refuse a table that isn't of pairs, or has a NaN between two items. If they blame a pair, it's the first bad one in cell order.
+- Nearest and farthest accept every table of pairs of Int. That a good table of floats is accepted is only tested.
 - With Ward's, no step's distance is below that of the step before it. Its linkage gives exactly d when x, y and d are equal, and never less than the smaller of x and y.
-- A cut gives each item one group. Two items share it just when the cut's steps put them in one cluster, and groups are numbered in order of their leaders. A cut into fewer groups never splits a group of a finer one. A cut is refused just when its count is out of range or its distance is NaN.
+- The mean's formula, in F64, never gives a number outside x and y. That `cluster_mean` uses it correctly is only tested.
+- A cut gives each item one group. Two items share it just when the cut's steps put them in one cluster, and groups are numbered in order of their leaders.
+- A cut into fewer groups never splits a group of a finer one.
+- A cut is refused just when its count is out of range or its distance is NaN.
 - Clustering and cuts finish, and don't panic.
 
 ### Where the proofs stop
-- They're for tables of Int, and clustering's are for F64 too. Ward's are for F64 and F32. The code is the same for other types, and a few of those are tested.
+- They're for tables of Int. Clustering's are for F64 too, and Ward's are for F64 and F32. The code is the same for other types, and a few of those are tested. With floats, a NaN doesn't match its mirror image, so a square that has one off its diagonal has to be reconciled.
 - They're for any callback that finishes, doesn't panic, and gives the same arguments the same answer. Callbacks that count their calls are tested.
-- They assume that memory doesn't run out. Speed is only measured.
-- `stet prove` lists some lines as "Not proved, since this program doesn't build their code". The programs that it means are the demo and the scripts in test/, which don't use every call. The lines are proof steps, and the same run proves them for proved.stet, and fails if one is false. `stet prove proved.stet` checks just the package, and lists none.
+- They start from sizes that are in range. An item count that's negative, or a group size of 0, panics in your own code before the call begins.
+- They assume that memory doesn't run out, and that an import has at most 2^28 rows, which is more than memory could hold. Speed is only measured.
+- `stet prove` lists some proof steps as "Not proved, since this program doesn't build their code". That's about the demo and the scripts in test/, which don't use every call. The same run proves those steps for the package, and `stet prove proved.stet` checks the package alone.
 
 ### What's only tested
 - The order of the calls to a merge's rule.
 - That a callback's failure reaches you unchanged, which `Problem` you get when several are true, and the text of each failure.
-- That the reason in a `BadEntry` is the very one that `set` gives.
+- That the reason in a `BadEntry` is the very one that `set` gives. It's proved to be the one that `cell_of` gives.
 - What the four named shapes are, and that the default gap is `:shift_down`.
-- The named linkages. They take their steps by the same code as `cluster_by`, but their formulas are only tested, and so is which distances Ward's finds unfit.
+- That nearest, farthest, mean and Ward's follow the formulas in the table above, and which distances Ward's finds unfit. They take their steps by the same code as `cluster_by`.
 - How often a linkage's rule is called and in what order, and that `nan_at_step` comes only when it gives NaN, with the right step.
 - That a cut into g groups has exactly g, and everything about `order()`.
 

@@ -19,3 +19,22 @@ These are deliberate or a matter of reading, but each could hurt a user.
 3. **Once Ward's overflows, that distance stays infinite.** Four points on a line at 0, 0, 9e307 and 1.6e308 have the cells 0, 9e307, 9e307, 1.6e308, 1.6e308, 7e307. The last step should be at 1.7678e308, which a float can hold, and the same table halved gives half of that. It's at infinity. F32 does the same near 3e38. NOTES.md says that Ward's doesn't overflow "on the way to an answer that a float can hold", which is true of one use of the formula, but not of a whole clustering. It takes distances near the largest float, so I don't count it as a bug.
 4. **A bad size ends the program, and can't be caught.** `Table.filled(pairs, 10_000_000, 1)` runs out of memory, as README.md warns. The check that it advises, `Numbering.new(shape, item_count)`, itself panics in the caller if the count is -1. So does making a Shape whose group size is 0.
 5. **A square with NaN in both of a pair's places "isn't symmetric".** `from_square` refuses [[0, NaN], [NaN, 0]] with "(0, 1) differs from (1, 0)", though they look the same. NOTES.md says so, and nothing is lost.
+
+## 2027-01-07, at 68a48c5
+No bug found.
+
+### What I tried
+The first review checked the answers against a model, so this one looked at how the package is built and used.
+- Other builds. One program made 20,000 random changes to tables of lists, clustered 300 sets of tables, and converted 8,632 cell numbers, some on each side of 2^53. The optimized, development and JavaScript builds printed the same, to the bit, and the numbers matched Python's binomials. No copy, subset or row shared a value with its table, and none of the 6,726 failures changed one.
+- Known answers, from a Wasm library. For 2,000 shuffled points on a line, nearest gave the sorted gaps, and half of Ward's squared steps added up to the points' sum of squares. The ticket's cases of four and five items were exact for Ward's.
+- Clustering by Decimal, Duration, i128, u64, ranged and distinct numbers, texts, tuples and records. A NaN inside a tuple is refused. Optional distances don't compile, so a missing one can't pass as the closest.
+- Callbacks that fail with the package's own `Problem`, `ClusterProblem` or `NotSquare`, a table reordered by its own cells, tables of tables, four tasks clustering one table, and a trip through JSON. An importer can't edit or move out `cells`, `numbering` or `steps`.
+- Times. `set_many` doesn't slow down with the table's size, even when the table is in a record or a Map, or its entries are read from it. Swaps, removals, merges and new orders kept in step with the members that they visit, for groups of 1 to 10,000. In JavaScript, Ward's took 38 s for 10,000 items that took 10 s natively.
+- Older callers. The tests and demo from before each of the last two tickets still compile. They pass too, but for one that expects Ward's to round past a tie, which the ticket changed. `stet release` of the package passes.
+
+### For the owner to decide
+The first review's five are still open. These could hurt a user too.
+1. **Correlations and scores are clustered backwards, with no warning.** SPEC.md and README.md offer the table for those, but clustering always joins the lowest value. Three items with the correlations 0.99, -0.9 and -0.8 are cut into the groups [0, 1, 0], which parts the two that are nearly the same. README.md speaks of distances there, but doesn't say to convert a score first.
+2. **Removing many items takes minutes with the default gap.** Removing every other item of 10,000 by `remove_item` took 168 s, and `subset` made the same table in 0.1 s. README.md says that a removal can move every cell, but doesn't point to `subset` for this.
+3. **A program that says `must not panic` can't be released with the package.** It's rejected at `set`, `set_many`, `add_item` and `cluster_nearest`, even for a table of Int, though README.md says that they're proved not to panic. They are: the same program is released if its `main` says `claim never panics` instead. README.md doesn't mention that.
+4. **Removing items gives no memory back.** A table of 10,000 items that was cut down to 10 still held 382 MB, until it was replaced by a `subset` of itself.

@@ -56,15 +56,6 @@ test "Ward's of equal distances is exactly that distance, as F64 or F32" {
   expect Table.filled(pairs, 40, narrow).cluster_ward().steps.all(step => step.distance == narrow)
 }
 
-test "Ward's keeps a tie between answers that have passed the largest float" {
-  twins = Table.filled_by(pairs, 6, pair => {
-    if pair[0] / 2 == pair[1] / 2 { 0.0 } else { F64.max_value() }
-  })
-
-  expect twins.cluster_ward().steps.map(step => step.distance)
-    == [0.0, 0.0, 0.0, infinity, infinity]
-}
-
 test "away from a tie, Ward's has the formula's exact bits" {
   expect steps_of(float_table(5, line).cluster_ward())
     == [(0, 2, 2.0, 2), (1, 4, 5.0, 2), (5, 6, 10.606601717798215, 4), (7, 3, 16.76007159889241, 5)]

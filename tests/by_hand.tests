@@ -39,6 +39,12 @@ pub fn cluster_by_hand<T: Owned + Copy + Ordered>(
   steps
 }
 
+// Ward's formula as it's written, for distances whose squares a float can hold.
+pub fn ward_by_hand(x: F64, y: F64, d: F64, a: Int, b: Int, c: Int) -> F64 {
+  sum = F64(a + c) * (x * x) + F64(b + c) * (y * y) - F64(c) * (d * d)
+  if x == y and y == d { d } else { max((sum / F64(a + b + c)).sqrt(), min(x, y)) }
+}
+
 // The cells of five items that lie on a line at 0, 11, 2, 18 and 6.
 pub const line: List<Int> = [11, 2, 9, 18, 7, 16, 6, 5, 4, 12]
 

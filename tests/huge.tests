@@ -1,7 +1,8 @@
 // Ward's, where the distances between clusters reach or pass the largest float.
 
 import pairtable { Table, pairs }
-import ./by_hand { steps_of }
+import random
+import ./by_hand { Steps, cluster_by_hand, steps_of, ward_by_hand }
 
 const infinity = F64.infinity()
 
@@ -62,4 +63,76 @@ test "where nothing passes the largest float, every bit counts" {
     == [(0, 1, largest, 2), (4, 2, largest, 3), (5, 3, largest, 4)]
   expect steps_of(Table<F64>.from_cells(pairs, 3, [5e-324, 1e308, 1e308]).cluster_ward())
     == [(0, 1, 5e-324, 2), (3, 2, 1.1547005383792515e308, 3)]
+}
+
+// The tests below rest on this: a power of two changes no rounding, so the steps of a large table
+// are those of a small one, multiplied. That gives infinity just where a float can't hold one.
+fn multiplied<T: Float>(steps: Steps<T>, factor: T) -> Steps<T> {
+  steps.map(step => (step.0, step.1, step.2 * factor, step.3))
+}
+
+fn scaled<T: Float>(distances: Table<T>, factor: T) -> Table<T> {
+  Table.from_cells(pairs, distances.item_count(), distances.cells.map(cell => cell * factor))
+}
+
+// Draws up to 30 items, with anything from none to all of their pairs marked as `far` apart.
+fn draw_marked<T: Float>(seed: u64, far: T, near: fn(F64) -> F64) -> Table<T> {
+  var rng = random.new(seed)
+  (item_count, marked_tenths) = (rng.below(31), rng.below(11))
+  Table.filled_by(pairs, item_count, _ => {
+    if rng.below(10) < marked_tenths { far } else { T(near(rng.float())) }
+  })
+}
+
+// `top` is the highest power of two that a T can hold.
+fn check_by_hand<T: Float + Ordered>(seed: u64, top: T) {
+  // Few levels make many ties and twins.
+  levels = each(2.0, 5.0, 1e15)
+  small = draw_marked(seed, T.max_value() / top, share => (share * levels).floor() / levels * 1.99)
+  by_hand = cluster_by_hand(small, (x, y, d, a, b, c) => {
+    T(ward_by_hand(F64(x), F64(y), F64(d), a, b, c))
+  })
+
+  factor = top / T(each(1.0, 2.0, 4.0))
+  expect steps_of(scaled(small, factor).cluster_ward()) == multiplied(by_hand, factor)
+}
+
+test "Ward's clusters as it would by hand if floats had no upper limit" (seed: u64) {
+  check_by_hand(seed, 2.0.powi(1023))
+}
+
+test "Ward's clusters F32 as it would by hand if floats had no upper limit" (seed: u64) {
+  check_by_hand(seed, F32(2.0.powi(127)))
+}
+
+// The unmarked distances are between 2^least and 2^most.
+fn check_scaling<T: Float + Ordered>(seed: u64, least: F64, most: F64) {
+  large = draw_marked(seed, T.max_value(), share => (least + share * (most - least)).exp2())
+  factor = T(2.0.powi(each(1, 10)))
+  small_steps = steps_of(scaled(large, T(1) / factor).cluster_ward())
+  expect steps_of(large.cluster_ward()) == multiplied(small_steps, factor)
+}
+
+test "a power of two changes no join, however far the distances are from the marks" (seed: u64) {
+  if each(false, true) {
+    check_scaling<F32>(seed, -100.0, 127.0)
+  } else {
+    check_scaling<F64>(seed, -1000.0, 1023.0)
+  }
+}
+
+// No table of as many items has greater distances between its clusters than heaps of twins have.
+test "steps that are many times the largest float come in the right order" {
+  largest = F64.max_value()
+  heaps = Table.filled_by(pairs, 900, pair => {
+    match (pair[0] / 300, pair[1] / 300) {
+      (0, 1) | (0, 2) => largest
+      (1, 2) => 0.99 * largest
+      else => 0.0
+    }
+  })
+
+  history = heaps.cluster_ward()
+  expect history.steps[896..].map(step => step.distance) == [0.0, infinity, infinity]
+  expect history.cut_into(2) == List.filled_by(900, item => min(item / 300, 1))
 }

@@ -2,7 +2,9 @@
 
 import pairtable { ClusterProblem, Pair, Table, pairs, triples }
 import random
-import ./by_hand { Steps, cluster_by_hand, float_table, line, steps_of, with_diagonal }
+import ./by_hand {
+  Steps, cluster_by_hand, float_table, line, steps_of, ward_by_hand, with_diagonal,
+}
 
 const infinity = F64.infinity()
 
@@ -128,11 +130,6 @@ test "Ward's clusters near ties as it would by hand" (seed: u64) {
   least = 1.0 + rng.float()
   distances = Table.filled_by(pairs, 12, _ => F64.from_bits(least.bits() + u64(rng.below(3))))
   expect steps_of(distances.cluster_ward()) == cluster_by_hand(distances, ward_by_hand)
-}
-
-fn ward_by_hand(x: F64, y: F64, d: F64, a: Int, b: Int, c: Int) -> F64 {
-  sum = F64(a + c) * (x * x) + F64(b + c) * (y * y) - F64(c) * (d * d)
-  if x == y and y == d { d } else { max((sum / F64(a + b + c)).sqrt(), min(x, y)) }
 }
 
 // This goes by what the two linkages mean, and not by their formulas.

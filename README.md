@@ -125,6 +125,7 @@ Each returns a `History`, which doesn't need the table any more.
 
 - **Leaders.** A cluster's leader is its lowest item. Of equally close pairs of clusters, the one whose leaders' cell comes first is joined, and its first part has the lower leader. Your rule is asked about the other clusters in order of their leaders, and groups are numbered from 0 in that order.
 - **Failures.** Clustering fails with your rule's failure, or a `ClusterProblem`: `not_pairs`, `nan_distance(pair)` or `unfit_for_ward(pair)` for the first such pair in cell order, or `nan_at_step(step)` if the linkage gives NaN. A cut fails with a `CutProblem`: `bad_group_count(count)` unless that's from 1 to `item_count` (or 0, if there are no items), or `nan_limit`. As with other callbacks, you can't `catch e` on a call whose rule can fail with a `ClusterProblem` of its own.
+- **Huge distances.** Ward's joins the clusters that it would if floats had no upper limit, so you can mark pairs with the largest float. A step is at infinity only if its own distance is past that, and such steps still come in the right order. If any distance between two clusters passes it, Ward's clusters the table a second time, scaled down, which takes twice as long in all. Only then, every distance below 2^-1006 (about 1.5e-303) is rounded to a multiple of 2^-1058, so some may tie or become 0. For F32, those are 2^-110 (about 7.7e-34) and 2^-133.
 - **Speed.** The time grows with the number of cells, whatever the distances. 10,000 points in a plane took 4 to 5 s with each named linkage, and 2 s when most distances tied. It needs a copy of the cells, and about half a byte more for each.
 
 ## What's proved
@@ -182,6 +183,7 @@ Clustering:
 - That the reason in a `BadEntry` is the very one that `set` gives. It's proved to be the one that `cell_of` gives.
 - What the four named shapes are, and that the default gap is `:shift_down`.
 - That nearest, farthest, mean and Ward's follow the formulas in the table above, and which distances Ward's finds unfit. They take their steps by the same code as `cluster_by`.
+- That Ward's joins the clusters that it would if floats had no upper limit, that a step is infinite only if it's past the largest float, and that multiplying by a power of two changes no join.
 - How often a linkage's rule is called and in what order, and that `nan_at_step` comes only when it gives NaN, with the right step.
 - That a cut into g groups has exactly g, and everything about `order()`.
 

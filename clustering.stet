@@ -40,14 +40,54 @@ pub fn Table.cluster_mean<T: Float + Ordered>(self) -> History<T> fails ClusterP
   @cluster_by((x, y, _, a, b, _) => T(linkages.mean(F64(x), F64(y), F64(a), F64(b))))
 }
 
-// Clusters the items by Ward's linkage, which refuses negative and infinite distances.
+// Clusters the items by Ward's linkage, which refuses negative and infinite distances. It joins the
+// clusters that it would if floats had no upper limit, and a step that's past that is at infinity.
 pub fn Table.cluster_ward<T: Float + Ordered>(self) -> History<T> fails ClusterProblem {
   claim if succeeds { @is_fit(ward_limits()) }
   claim if fails ClusterProblem(problem) { @has_problem(problem, ward_limits()) }
   claim if succeeds { never_go_down(result.steps) }
 
-  joined = @join_all(ward_limits(), (x, y, d, a, b, c) => linkages.ward(x, y, d, a, b, c))
-  proof ward_never_goes_down(self, joined.steps)
+  joined = join_by_ward(@to_triangle(ward_limits()), proof_only(self))
+
+  // Ward's passes an infinite distance on to each cluster that's made from it, so the last step
+  // shows whether any overflowed.
+  if joined.steps.last() is some(last) and last.distance > T.max_value() {
+    return @cluster_ward_with_headroom()
+  }
+
+  joined
+}
+
+// Of n items, no two clusters are more than the square root of n / 2 times as far apart as the
+// farthest two items. That's under 2^14 for any table, and the rest allows for rounding.
+const ward_headroom = 2.0.powi(16)
+
+// Distances that overflow all tie, so this clusters smaller ones, and multiplies the steps back.
+// A power of two changes no rounding, except near the smallest float.
+fn Table.cluster_ward_with_headroom<T: Float + Ordered>(self) -> History<T> fails ClusterProblem {
+  claim if fails ClusterProblem(problem) { @has_problem(problem, ward_limits()) }
+  claim if succeeds { never_go_down(result.steps) }
+
+  headroom = T(ward_headroom)
+  var triangle = @to_triangle(ward_limits())
+  spec before = triangle
+  triangle.divide(headroom)
+  proof copy_is_divided_too(self, before, triangle)
+  joined = join_by_ward(triangle, proof_only(@divided(headroom)))
+  steps = joined.steps.map(step => Step { ..step, distance: step.distance * headroom })
+  History.new(joined.item_count, steps)
+}
+
+fn join_by_ward<T: Float + Ordered>(
+  take triangle: Triangle<T>,
+  table: ProofOnly<Table<T>>,
+) -> History<T> fails ClusterProblem {
+  proved require table.starts_as(triangle)
+  claim if succeeds { never_go_down(result.steps) }
+  claim if fails ClusterProblem(problem) { is_nan_at_step<T>(problem) }
+
+  joined = join_all(triangle, (x, y, d, a, b, c) => linkages.ward(x, y, d, a, b, c), table)
+  proof ward_never_goes_down(table, joined.steps)
   joined
 }
 
@@ -70,7 +110,7 @@ pub fn Table.cluster_by<T: Owned + Copy + Ordered, E>(
   claim if succeeds { @is_fit(none) }
   claim if fails ClusterProblem(problem) { @has_problem(problem, none) }
 
-  @join_all(none, rule)
+  join_all(@to_triangle(none), rule, proof_only(self))
 }
 
 // The least and the most that a distance may be. Only Ward's has limits.
@@ -82,21 +122,23 @@ fn is_outside<T: Owned + Ordered>(limits: Limits<T>, distance: T) -> Bool {
   limits is some((least, most)) and (distance < least or distance > most)
 }
 
-fn Table.join_all<T: Owned + Copy + Ordered, E>(
-  self,
-  limits: Limits<T>,
+// Joins the closest two clusters until one is left. `table` has the distances that the triangle
+// starts with, which only the proof needs.
+fn join_all<T: Owned + Copy + Ordered, E>(
+  take start: Triangle<T>,
   rule: fn(T, T, T, Int, Int, Int) -> T fails E,
+  table: ProofOnly<Table<T>>,
 ) -> History<T> fails ClusterProblem | E {
+  proved require table.starts_as(start)
   claim if succeeds {
-    result.item_count == @item_count() and result.steps.size == max(@item_count() - 1, 0)
+    result.item_count == table.item_count() and result.steps.size == max(table.item_count() - 1, 0)
   }
 
-  claim if succeeds { @are_steps_by_hand(result.steps, rule) }
-  claim if succeeds { @is_fit(limits) }
-  claim if fails ClusterProblem(problem) { @has_problem(problem, limits) }
+  claim if succeeds { table.are_steps_by_hand(result.steps, rule) }
+  claim if fails ClusterProblem(problem) { is_nan_at_step<T>(problem) }
 
-  count = @item_count()
-  var triangle = @to_triangle(limits)
+  var triangle = start
+  count = triangle.rows.size
 
   // Each leader's cluster has its number and size in these.
   var numbers = List.filled_by(count, item => item), sizes = List.filled(count, 1)
@@ -108,8 +150,8 @@ fn Table.join_all<T: Owned + Copy + Ordered, E>(
     invariant history.are_parts_earlier(count, steps)
     invariant count == 0 or triangle.is_leader[0]
     invariant tracks_clusters(count, steps, triangle.is_leader, numbers, sizes)
-    invariant @tracks_distances(steps, triangle, numbers, rule)
-    invariant @are_steps_by_hand(steps, rule)
+    invariant table.tracks_distances(steps, triangle, numbers, rule)
+    invariant table.are_steps_by_hand(steps, rule)
     decreases count - steps.size
 
     (first, second) = (link.first, link.second)
@@ -130,10 +172,10 @@ fn Table.join_all<T: Owned + Copy + Ordered, E>(
     }
 
     proof {
-      closest_link_is_next_step(self, steps, step, before, numbers, sizes, link, rule)
+      closest_link_is_next_step(table, steps, step, before, numbers, sizes, link, rule)
       step_renames_clusters(count, steps, step, before.is_leader, numbers, sizes, first, second)
       step_links_clusters(
-        self, steps, step, before, without_second, triangle, numbers, sizes, link, rule,
+        table, steps, step, before, without_second, triangle, numbers, sizes, link, rule,
       )
     }
 
@@ -196,14 +238,7 @@ fn link_to_others<T: Owned + Copy + Ordered, E>(
 // Copies the distances, without any diagonal, or fails if they can't be clustered.
 fn Table.to_triangle<T: Owned + Copy + Ordered>(self, limits: Limits<T>) -> Triangle<T>
     fails ClusterProblem {
-  claim if succeeds {
-    result.is_valid() and @is_copied_to(result.rows) and result.rows.size == @item_count()
-  }
-
-  claim if succeeds {
-    every is_leader in result.is_leader { is_leader }
-  }
-
+  claim if succeeds { @starts_as(result) }
   claim succeeds == @is_fit(limits)
   claim if fails ClusterProblem(problem) { @has_problem(problem, limits) }
 

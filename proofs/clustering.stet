@@ -13,6 +13,19 @@ spec fn Table.is_copied_to<T: Owned + Ordered>(self, rows: [List<T>]) -> Bool {
   }
 }
 
+// Whether the triangle has all the table's distances, and each item is a cluster of its own.
+spec fn Table.starts_as<T: Owned + Ordered>(self, triangle: Triangle<T>) -> Bool {
+  triangle.is_valid()
+    and @is_copied_to(triangle.rows)
+    and triangle.rows.size == @item_count()
+    and every is_leader in triangle.is_leader { is_leader }
+}
+
+// Whether a refusal blames the linkage for a NaN, and T has one.
+spec fn is_nan_at_step<T: Owned + Ordered>(problem: ClusterProblem) -> Bool {
+  problem is :nan_at_step(_) and any value: T { value != value }
+}
+
 proof fn row_is_a_run_of_cells<T: Owned>(table: Table<T>, second: Int) {
   require table.shape().group_size == 2, 0 <= second < table.item_count()
 

@@ -11,6 +11,29 @@ spec fn Table.ward_distance<T: Float + Ordered>(self, steps: [Step<T>], p: Int, 
   @distance_after(steps, p, q, (x, y, d, a, b, c) => linkages.ward(x, y, d, a, b, c))
 }
 
+spec fn Table.divided<T: Float>(self, divisor: T) -> Table<T> {
+  Table { numbering: @numbering, cells: @cells.map(cell => cell / divisor) }
+}
+
+// The prover can find this by itself, but it takes a long search, which importers repeat.
+proof fn copy_is_divided_too<T: Float + Ordered>(
+  table: Table<T>,
+  before: Triangle<T>,
+  after: Triangle<T>,
+) {
+  spec headroom = T(ward_headroom)
+
+  require table.starts_as(before), after.is_division_of(before, headroom)
+
+  claim table.divided(headroom).starts_as(after)
+
+  prove every distance: T {
+    if distance == distance { distance / headroom == distance / headroom }
+  }
+
+  prove after.is_valid()
+}
+
 proof fn ward_never_goes_down<T: Float + Ordered>(table: Table<T>, steps: [Step<T>]) {
   require table.are_ward_steps(steps)
   decreases steps.size

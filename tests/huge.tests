@@ -136,3 +136,26 @@ test "steps that are many times the largest float come in the right order" {
   expect history.steps[896..].map(step => step.distance) == [0.0, infinity, infinity]
   expect history.cut_into(2) == List.filled_by(900, item => min(item / 300, 1))
 }
+
+// Items 3 and 4 together are past the largest float from the others, so Ward's has to make
+// headroom.
+fn first_step_beside_overflow<T: Float + Ordered>(distance: T) -> T {
+  (one, far) = (T(1), T.max_value())
+  cells: List<T> = [distance, one, one, far, far, far, far, far, far, one]
+  steps = Table.from_cells(pairs, 5, cells).cluster_ward().steps
+  expect steps[3].distance == T(infinity)
+  steps[0].distance
+}
+
+// `least_exact` and `grain` are the limit that README.md gives.
+fn check_accuracy<T: Float + Ordered>(least_exact: T, grain: T) {
+  with_last_bit = least_exact * (T(1) + T.epsilon())
+  expect first_step_beside_overflow(with_last_bit) == with_last_bit
+  expect first_step_beside_overflow(T(2.75) * grain) == T(3) * grain
+  expect first_step_beside_overflow(T(0.25) * grain) == T(0)
+}
+
+test "beside an overflow, only distances near the smallest float are rounded" {
+  check_accuracy(1.0.ldexp(-1006), 1.0.ldexp(-1058))
+  check_accuracy(F32(1.0.ldexp(-110)), F32(1.0.ldexp(-133)))
+}

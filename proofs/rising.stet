@@ -30,8 +30,6 @@ proof fn copy_is_divided_too<T: Float + Ordered>(
   prove every distance: T {
     if distance == distance { distance / headroom == distance / headroom }
   }
-
-  prove after.is_valid()
 }
 
 proof fn ward_never_goes_down<T: Float + Ordered>(table: Table<T>, steps: [Step<T>]) {

@@ -66,7 +66,6 @@ proof fn mirrors_pair_up(layout: Numbering, cell: Int, a: Int, b: Int) {
   group = layout.group_at(cell)
   image = group.map(member => mirrored(member, a, b))
   mirror_has_a_cell(layout, cell, a, b)
-  mirror_has_a_cell(layout, mirror, a, b)
 
   // A mirror image's own image is the group again.
   permutation_map(layout.group_at(mirror), image, member => mirrored(member, a, b))

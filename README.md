@@ -56,6 +56,7 @@ A table's shape is `pairs`, `triples`, `pairs_with_repeats`, `triples_with_repea
 - **Callbacks.** One can't read the table that it's changing, so read what it needs first, such as the distance between the two items that you merge. If it can fail with a `Problem` of its own, the compiler refuses a `catch e` on the call, since it couldn't tell whose that is. Catch it in the calling function's caller, or fail with another type.
 - **Merging.** `rule(others, values)` is called for each of the merged item's cells. `others` is the cell's other members, by their old numbers, and `values` is what they had with `kept` and with `dropped`. A cell that repeats the merged item gets more: the diagonal of pairs gets (kept, kept), (kept, dropped) and (dropped, dropped). Without repeats, a cell that held both items is removed, and the rule doesn't see it.
 - **The gap.** By default (`:shift_down`) later items move down by one, as with a List's `remove`, which can move every cell. `:move_last` gives the last item the free number, as `swap_remove` does, and only touches those two items' cells.
+- **Removing many items.** Use `table = table.subset(items_to_keep)`. Removing every other item of 10,000 one at a time took over two minutes, where a subset took about 0.1 s. A removal also gives no memory back, and replacing the table with a subset does.
 - **Speed.** For 10,000 items, which is 50 million pairs, filling or importing took about 0.3 s, a removal 0.05 s, reordering 2 s, and merging them all into one with `:move_last` 3 s.
 
 ## Setting a list
@@ -84,6 +85,8 @@ fn main() {
 
 ## Clustering
 Each item starts as a cluster, and each step joins the two closest, until one is left. The table has to be of pairs, and any diagonal is ignored. It's only read.
+
+The closest are those with the lowest value, so turn correlations or scores into distances first, or the least alike items will be joined. For correlations, one way is `Table.from_cells(table.shape(), table.item_count(), table.cells.map(r => 1.0 - r))`.
 
 ```stet
 import local/pairtable { Table, pairs }
@@ -175,6 +178,7 @@ Clustering:
 - They're for any callback that finishes, doesn't panic, and gives the same arguments the same answer. Callbacks that count their calls are tested.
 - They start from sizes that are in range. An item count that's negative, or a group size of 0, panics in your own code before the call begins.
 - They assume that memory doesn't run out, and that an import has at most 2^28 rows, which is more than memory could hold. Speed is only measured.
+- A program that says `must not panic` is refused a release if it clusters, or uses calls such as `set`, though they're proved not to panic. Put `claim never panics` at the top of its `main` instead, and it's released.
 - `stet prove` lists some proof steps as "Not proved, since this program doesn't build their code". That's about the demo and the scripts in test/, which don't use every call. The same run proves those steps for the package, and `stet prove proved.stet` checks the package alone.
 
 ### What's only tested

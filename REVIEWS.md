@@ -38,3 +38,6 @@ The first review's five are still open. These could hurt a user too.
 2. **Removing many items takes minutes with the default gap.** Removing every other item of 10,000 by `remove_item` took 168 s, and `subset` made the same table in 0.1 s. README.md says that a removal can move every cell, but doesn't point to `subset` for this.
 3. **A program that says `must not panic` can't be released with the package.** It's rejected at `set`, `set_many`, `add_item` and `cluster_nearest`, even for a table of Int, though README.md says that they're proved not to panic. They are: the same program is released if its `main` says `claim never panics` instead. README.md doesn't mention that.
 4. **Removing items gives no memory back.** A table of 10,000 items that was cut down to 10 still held 382 MB, until it was replaced by a `subset` of itself.
+
+## What the owner decided
+Nothing above is still open. The first review's third point was a bug, and is fixed. README.md now covers the second review's four. The rest keep their answers: the cells that a merge of triples drops, a list of cells in another order, sizes out of range, and mirrored NaNs.

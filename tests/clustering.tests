@@ -149,3 +149,9 @@ test "ties between the largest tiles go to the first cell too" {
   distances = Table.filled_by(pairs, 530, _ => rng.below(2000))
   expect steps_of(distances.cluster_by(erratic)) == cluster_by_hand(distances, erratic)
 }
+
+test "correlations that are turned into distances, as README.md says, join the most alike" {
+  table = Table<F64>.from_cells(pairs, 3, [0.99, -0.9, -0.8])
+  distances = Table.from_cells(table.shape(), table.item_count(), table.cells.map(r => 1.0 - r))
+  expect distances.cluster_mean().cut_into(2) == [0, 0, 1]
+}

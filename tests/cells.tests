@@ -39,6 +39,17 @@ test "a table is made from its cells only if there are the right number" {
     expected: 6,
     given: 3,
   })
+
+  expect Table<Int>.from_cells(pairs, 3, [5, 6, 7, 8]) fails :wrong_count(Miscount {
+    expected: 3,
+    given: 4,
+  })
+}
+
+test "tables with the same cells differ if their shapes or item counts do" {
+  expect Table<Int>.from_cells(pairs, 3, [1, 2, 3])
+    != Table<Int>.from_cells(pairs_with_repeats, 2, [1, 2, 3])
+  expect Table<Int>.new(pairs) != Table<Int>.from_cells(pairs, 1, [])
 }
 
 test "a table can have items but no cells" {
@@ -47,7 +58,11 @@ test "a table can have items but no cells" {
   expect few.item_count() == 2 and few.cells.is_empty()
 }
 
-expect Table.filled(triples, 1 << 40, 0) fails :too_many_cells
+test "a table with too many cells is refused before its values are counted or asked for" {
+  expect Table.filled(triples, 1 << 40, 0) fails :too_many_cells
+  expect Table<Int>.from_cells(triples, 1 << 40, []) fails :too_many_cells
+  expect Table<Int>.filled_by(triples, 1 << 40, _ => panic("called")) fails :too_many_cells
+}
 
 test "filling and visiting a table go through the groups in cell order" {
   shape = each(small_shapes())

@@ -20,6 +20,18 @@ test "nearest and farthest cluster floats, and ignore a diagonal" {
     == [(0, 2, 2.0, 2), (1, 4, 5.0, 2), (5, 6, 11.0, 4), (7, 3, 18.0, 5)]
 }
 
+test "a table can be changed and clustered again, and its first history stays as it was" {
+  var distances = Table.from_cells(pairs, 5, line)
+  first = distances.cluster_farthest()
+  distances.remove_item(0, :move_last)
+  expect distances.cells == [5, 4, 9, 12, 7, 16]
+
+  distances.set_many([([3, 0], 1)])
+  expect steps_of(distances.cluster_farthest()) == [(0, 3, 1, 2), (4, 1, 7, 3), (5, 2, 16, 4)]
+  expect first.item_count == 5
+  expect first.cut_into(2) == [0, 0, 0, 1, 0] and first.order() == [0, 2, 1, 4, 3]
+}
+
 test "a tie goes to the leaders whose cell comes first" {
   distances = Table<u8>.from_cells(pairs, 4, [5, 5, 1, 1, 5, 5])
   expect steps_of(distances.cluster_nearest()) == [(1, 2, 1, 2), (0, 3, 1, 2), (5, 4, 5, 4)]

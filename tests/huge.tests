@@ -2,7 +2,7 @@
 
 import pairtable { Table, pairs }
 import random
-import ./by_hand { Steps, cluster_by_hand, steps_of, ward_by_hand }
+import ./by_hand { Steps, cluster_by_hand, steps_of, ward_by_hand, with_diagonal }
 
 const infinity = F64.infinity()
 
@@ -26,6 +26,13 @@ test "an item that's a huge distance from all the others is joined last" {
 }
 
 test "it's joined last as F32 too" { check_outlier(F32(3.2e38), F32(3.3e38)) }
+
+test "a diagonal is ignored in a table that overflows too" {
+  plain = with_outlier(1.6e308)
+  history = with_diagonal(plain, each(F64.nan(), -1.0, infinity)).cluster_ward()
+  expect history == plain.cluster_ward()
+  expect steps_of(history).last() == (7, 1, infinity, 5) and history.cut_into(2) == [0, 1, 0, 0, 0]
+}
 
 fn check_farthest_outlier<T: Float + Ordered>(largest: T) {
   history = with_outlier(largest).cluster_ward()

@@ -1,4 +1,4 @@
-import pairtable { Gap, Table, pairs, pairs_with_repeats }
+import pairtable { Gap, Table, pairs, pairs_with_repeats, triples }
 import ./model { all_groups, items_left, labeled, merged, small_shapes, write_down }
 
 test "merging two clusters keeps the nearer distance to each other one" {
@@ -15,6 +15,28 @@ test "merging covariances gives those of the two variables' sum" {
   })
 
   expect covariances.cells == [15, 5, 16]
+}
+
+test "triples can be merged until no cell is left, and then grow again" {
+  var counts = Table<Int>.from_cells(triples, 4, [10, 20, 30, 40])
+  var calls = List<(List<Int>, List<Int>)>()
+  merged_item = counts.merge_items(1, 0, (others, values) => {
+    calls.push((others, values))
+    values.sum()
+  })
+
+  expect calls == [([2, 3], [40, 30])] and merged_item == 0 and counts.cells == [70]
+
+  expect counts.merge_items(2, 0, (_, _) => panic("called")) == 1
+  expect counts.item_count() == 2 and counts.cells.is_empty()
+
+  var asked = List<List<Int>>()
+  counts.add_item(members => {
+    asked.push(members)
+    0
+  })
+
+  expect asked == [[0, 1, 2]]
 }
 
 test "the rule gets every old cell that a new one stands for, and no other cell changes" {

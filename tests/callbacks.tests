@@ -1,6 +1,6 @@
 // Checks which calls a callback gets: each one once, in order, and none after it has failed.
 
-import pairtable { Diagonal, Gap, Mismatch, Table }
+import pairtable { Diagonal, Gap, Mismatch, Table, pairs }
 import ./model { all_groups, labeled, small_shapes }
 
 // Says which call failed, to show that the caller gets the callback's own failure.
@@ -13,6 +13,12 @@ fn Recorder.record(edit self, arguments: [Int]) -> List<Int> fails Stopped {
   @calls.push(arguments)
   if @calls.size - 1 == @failing_call { fail Stopped { call: @failing_call } }
   arguments
+}
+
+// Records a visit to a cell of a labeled table.
+fn Recorder.visit(edit self, members: [Int], label: [Int]) fails Stopped {
+  expect label == members
+  _ = @record(members)
 }
 
 // Runs an action with a callback that fails at each call in turn, and then with one that doesn't.
@@ -53,19 +59,19 @@ test "a visit reaches each cell once, in order, until the visitor fails" {
   labels = labeled(shape, 5)
   groups = all_groups(shape, 5)
   check_calls(groups, (edit recorder) => {
-    labels.each((members, _) => { _ = recorder.record(members) })
+    labels.each((members, label) => recorder.visit(members, label))
   })
 
   for item in 0..5 {
     check_calls(groups.filter(group => group.has(item)), (edit recorder) => {
-      labels.each_with(item, (members, _) => { _ = recorder.record(members) })
+      labels.each_with(item, (members, label) => recorder.visit(members, label))
     })
   }
 }
 
 test "a merge asks for each of the merged item's cells once, and a failure changes nothing" {
   shape = each(small_shapes())
-  (kept, dropped) = each((1, 3), (4, 0))
+  (kept, dropped) = each((0, 1), (1, 3), (4, 0))
   gap = each(Gap.all)
   var labels = labeled(shape, 5)
   expected = all_groups(shape, 5)
@@ -90,4 +96,16 @@ test "an import asks about each mismatch once, row by row, until that fails" {
       recorder.record([at.row, at.column])
     })
   })
+}
+
+test "a clustering asks its rule until that fails, and the table is as it was" {
+  distances = Table<Int>.from_cells(pairs, 4, [4, 6, 8, 9, 7, 5])
+  check_calls([[6, 8, 4, 1, 1, 1], [9, 7, 4, 1, 1, 1], [3, 5, 2, 2, 1, 1]], (edit recorder) => {
+    _ = distances.cluster_by((x, y, d, a, b, c) => {
+      _ = recorder.record([x, y, d, a, b, c])
+      min(x, y) - d
+    })
+  })
+
+  expect distances.cells == [4, 6, 8, 9, 7, 5]
 }

@@ -75,12 +75,3 @@ test "filling and visiting a table go through the groups in cell order" {
   labels.each((members, label) => visited.push((members, label)))
   expect visited == groups.map(group => (group, group))
 }
-
-data Enough {}
-
-test "a visit can stop early" {
-  var seen = List<Int>()
-  numbers = Table<Int>.from_cells(pairs, 3, [5, 6, 7])
-  expect numbers.each((_, n) => if n == 6 { fail Enough {} } else { seen.push(n) }) fails Enough {}
-  expect seen == [5]
-}

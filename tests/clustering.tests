@@ -64,21 +64,6 @@ test "a rule is asked about each other cluster, and may answer less than the ste
   expect steps_of(history) == [(0, 1, 4, 2), (4, 2, 2, 3), (5, 3, 1, 4)]
 }
 
-data Stopped { call: Int }
-
-test "a rule that fails isn't called again, and the table is as it was" {
-  failing_call = each(1..=3)
-  distances = Table<Int>.from_cells(pairs, 4, [4, 6, 8, 9, 7, 5])
-  var calls = 0
-  expect distances.cluster_by((x, y, d, _, _, _) => {
-    calls += 1
-    if calls == failing_call { fail Stopped { call: calls } }
-    min(x, y) - d
-  }) fails Stopped { call } and call == failing_call
-
-  expect calls == failing_call and distances.cells == [4, 6, 8, 9, 7, 5]
-}
-
 test "a rule that answers NaN is refused with its step, and isn't called again" {
   (nan_call, nan_step) = each((1, 0), (2, 0), (3, 1))
   var calls = 0

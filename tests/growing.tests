@@ -21,11 +21,3 @@ test "a table that grows an item at a time has every group, and keeps its old ce
     expect labels.cells.starts_with(before)
   }
 }
-
-data Unknown {}
-
-test "an item isn't added if one of its values can't be worked out" {
-  var distances = Table.filled(pairs, 3, 1)
-  expect distances.add_item(pair => if pair[0] == 2 { fail Unknown {} } else { 5 }) fails Unknown {}
-  expect distances == Table.filled(pairs, 3, 1)
-}

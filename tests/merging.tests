@@ -58,18 +58,10 @@ test "the rule gets every old cell that a new one stands for, and no other cell 
   }
 }
 
-data TooFar {}
-
-test "a merge that's refused, or whose rule fails, changes nothing" {
+test "a merge that's refused changes nothing" {
   var labels = labeled(pairs, 4)
   expect labels.merge_items(1, 1, (_, _) => []) fails :repeated_item(1)
   expect labels.merge_items(4, 1, (_, _) => []) fails :no_such_item(4)
   expect labels.merge_items(1, -1, (_, _) => []) fails :no_such_item(-1)
-  expect labels.merge_items(0, 1, (others, _) => if others == [3] {
-    fail TooFar {}
-  } else {
-    []
-  }) fails TooFar {}
-
   expect labels == labeled(pairs, 4)
 }

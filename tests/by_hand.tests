@@ -57,3 +57,13 @@ pub fn with_diagonal<T: Owned + Copy>(distances: Table<T>, diagonal: T) -> Table
     distances.get(pair) else diagonal
   })
 }
+
+pub fn scaled<T: Float>(distances: Table<T>, factor: T) -> Table<T> {
+  Table.from_cells(pairs, distances.item_count(), distances.cells.map(cell => cell * factor))
+}
+
+// A power of two changes no rounding, so the steps of a table that's scaled by one are the first
+// table's, multiplied. That gives infinity just where a float can't hold a step.
+pub fn multiplied<T: Float>(steps: Steps<T>, factor: T) -> Steps<T> {
+  steps.map(step => (step.0, step.1, step.2 * factor, step.3))
+}

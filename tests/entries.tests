@@ -33,14 +33,6 @@ test "a list can set triples of texts" {
   expect notes.cells == ["y", "b", "x", "d"]
 }
 
-unique type Ticket { number: Int }
-
-test "a list can set values that can't be copied" {
-  var tickets = Table.filled_by(pairs, 3, _ => Ticket { number: 0 })
-  tickets.set_many([([2, 1], Ticket { number: 7 }), ([0, 1], Ticket { number: 8 })])
-  expect tickets.cells.map(ticket => ticket.number) == [8, 0, 7]
-}
-
 // Checks that the list is refused at this entry, and that none of it is set.
 fn check_refused(entries: Entries, position: Int, problem: EntryProblem) {
   var scores = four_items()

@@ -2,7 +2,7 @@
 
 import pairtable { Table, pairs }
 import random
-import ./by_hand { Steps, cluster_by_hand, steps_of, ward_by_hand, with_diagonal }
+import ./by_hand { cluster_by_hand, multiplied, scaled, steps_of, ward_by_hand, with_diagonal }
 
 const infinity = F64.infinity()
 
@@ -70,16 +70,6 @@ test "where nothing passes the largest float, every bit counts" {
     == [(0, 1, largest, 2), (4, 2, largest, 3), (5, 3, largest, 4)]
   expect steps_of(Table<F64>.from_cells(pairs, 3, [5e-324, 1e308, 1e308]).cluster_ward())
     == [(0, 1, 5e-324, 2), (3, 2, 1.1547005383792515e308, 3)]
-}
-
-// The tests below rest on this: a power of two changes no rounding, so the steps of a large table
-// are those of a small one, multiplied. That gives infinity just where a float can't hold one.
-fn multiplied<T: Float>(steps: Steps<T>, factor: T) -> Steps<T> {
-  steps.map(step => (step.0, step.1, step.2 * factor, step.3))
-}
-
-fn scaled<T: Float>(distances: Table<T>, factor: T) -> Table<T> {
-  Table.from_cells(pairs, distances.item_count(), distances.cells.map(cell => cell * factor))
 }
 
 // Draws up to 30 items, with anything from none to all of their pairs marked as `far` apart.

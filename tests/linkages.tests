@@ -3,7 +3,8 @@
 import pairtable { ClusterProblem, Pair, Table, pairs, triples }
 import random
 import ./by_hand {
-  Steps, cluster_by_hand, float_table, line, steps_of, ward_by_hand, with_diagonal,
+  Steps, cluster_by_hand, float_table, line, multiplied, scaled, steps_of, ward_by_hand,
+  with_diagonal,
 }
 
 const infinity = F64.infinity()
@@ -108,11 +109,9 @@ test "the mean of huge distances doesn't overflow, whatever their signs" {
 test "scaling the distances scales the history, even where their squares can't be held" {
   scale = 2.0.powi(each(-1000, -540, -467, 463, 512, 1019))
   plain = float_table(5, line)
-  scaled = Table.from_cells(pairs, 5, plain.cells.map(cell => cell * scale))
-  expect steps_of(scaled.cluster_mean())
-    == steps_of(plain.cluster_mean()).map(step => (step.0, step.1, step.2 * scale, step.3))
-  expect steps_of(scaled.cluster_ward())
-    == steps_of(plain.cluster_ward()).map(step => (step.0, step.1, step.2 * scale, step.3))
+  distances = scaled(plain, scale)
+  expect steps_of(distances.cluster_mean()) == multiplied(steps_of(plain.cluster_mean()), scale)
+  expect steps_of(distances.cluster_ward()) == multiplied(steps_of(plain.cluster_ward()), scale)
 }
 
 test "mean and Ward's cluster as they would by hand" (seed: u64, size: u8, spread: u8) {

@@ -1,5 +1,5 @@
 import pairtable { Gap, Table, pairs }
-import ./model { labeled, relabeled, small_shapes }
+import ./model { items_left, labeled, relabeled, small_shapes }
 
 test "removing an item shifts the later ones down, or moves the last one" {
   var shifted = Table<Int>.from_cells(pairs, 4, [10, 20, 21, 30, 31, 32]), moved = copy shifted
@@ -13,10 +13,9 @@ test "the other items keep their values when one is removed" {
   item_count = each(1..7)
   for item in 0..item_count {
     for gap in Gap.all {
-      var labels = labeled(shape, item_count), items = List.filled_by(item_count, i => i)
+      var labels = labeled(shape, item_count)
       labels.remove_item(item, gap)
-      if gap is :shift_down { items.remove(item) } else { items.swap_remove(item) }
-      expect labels == relabeled(shape, items)
+      expect labels == relabeled(shape, items_left(item_count, item, gap))
     }
   }
 }

@@ -42,3 +42,22 @@ test "of two values that are equal but not the same, the one below the diagonal 
 
   expect imported.get([0, 1]) is some(zero) and 1.0 / zero == -F64.infinity()
 }
+
+unique type Ticket { number: Int }
+
+test "values that can't be copied can be added, swapped and removed" {
+  var tickets = Table<Ticket>.new(pairs)
+  for _ in 0..4 {
+    tickets.add_item(pair => Ticket { number: 10 * pair[1] + pair[0] })
+  }
+
+  tickets.swap_items(0, 3)
+  tickets.remove_item(1)
+  expect tickets.cells.map(ticket => ticket.number) == [32, 30, 20]
+}
+
+test "a list can set values that can't be copied" {
+  var tickets = Table.filled_by(pairs, 3, _ => Ticket { number: 0 })
+  tickets.set_many([([2, 1], Ticket { number: 7 }), ([0, 1], Ticket { number: 8 })])
+  expect tickets.cells.map(ticket => ticket.number) == [8, 0, 7]
+}

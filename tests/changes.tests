@@ -1,15 +1,11 @@
 // Runs generated changes on a table and on a Map whose keys are names that never get renumbered.
 
 import pairtable { Gap, Table }
-import ./model { all_groups, small_shapes }
+import ./model { all_groups, items_left, small_shapes }
 
 type Change = add | remove(u8, Gap) | swap(u8, u8) | merge(u8, u8, Gap) | rotate(u8) | drop_first
 
 type Changes = List<Change> where it.size <= 12
-
-fn forget(edit names: List<Int>, item: Int, gap: Gap) {
-  if gap is :shift_down { names.remove(item) } else { names.swap_remove(item) }
-}
 
 fn key_of(names: [Int], members: [Int]) -> List<Int> { members.map(i => names[i]).sorted() }
 
@@ -20,7 +16,7 @@ fn first_value(key: [Int]) -> Int {
   value
 }
 
-test "values stay with their items through any history" (changes: Changes, shape_number: u8) {
+test "values stay with their items through any changes" (changes: Changes, shape_number: u8) {
   shape = small_shapes()[shape_number % 8]
   var names: List<Int> = [0, 1, 2, 3, 4], next_name = 5
   var scores = Table.filled_by(shape, 5, first_value)
@@ -39,7 +35,7 @@ test "values stay with their items through any history" (changes: Changes, shape
       }
       :remove(item, gap) => if count > 0 {
         scores.remove_item(item % count, gap)
-        forget(edit names, item % count, gap)
+        names = items_left(count, item % count, gap).map(i => names[i])
       }
       :swap(a, b) => if count > 0 {
         scores.swap_items(a % count, b % count)
@@ -54,7 +50,7 @@ test "values stay with their items through any history" (changes: Changes, shape
 
         model = sums
         scores.merge_items(a % count, b % count, (_, values) => values.sum(), gap)
-        forget(edit names, b % count, gap)
+        names = items_left(count, b % count, gap).map(i => names[i])
       }
       :rotate(by_items) => {
         order = List.filled_by(count, i => (i + by_items) % count)
@@ -70,17 +66,4 @@ test "values stay with their items through any history" (changes: Changes, shape
     expect scores.item_count() == names.size
     expect scores.cells == all_groups(shape, names.size).map(group => model[key_of(names, group)])
   }
-}
-
-unique type Ticket { number: Int }
-
-test "values that can't be copied can be added, swapped and removed" {
-  var tickets = Table<Ticket>.new(pairtable.pairs)
-  for _ in 0..4 {
-    tickets.add_item(pair => Ticket { number: 10 * pair[1] + pair[0] })
-  }
-
-  tickets.swap_items(0, 3)
-  tickets.remove_item(1)
-  expect tickets.cells.map(ticket => ticket.number) == [32, 30, 20]
 }

@@ -1,3 +1,5 @@
+import ../counting { count_groups, max_count }
+
 test count_groups {
   0, 0, 1  => 1
   0, 2, 0  => 0

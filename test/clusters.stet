@@ -2,11 +2,10 @@
 
 import pairtable { History, Table, pairs }
 import random
+import ./helpers/points { Point, distance_of, scatter }
+import ./helpers/timing { clustering_limit, within_limit }
 
 const count = 10_000
-
-// A run takes a few seconds. One whose time grew with the cube of the count would take minutes.
-const time_limit = 60s
 
 type Linkage = nearest | farthest | mean | ward
 
@@ -51,11 +50,8 @@ fn measure(
 }
 
 fn check(name: Str, distances: Table<F64>, linkage: Linkage) {
-  started = Clock.monotonic()
-  history = cluster(distances, linkage)
-  elapsed = Clock.monotonic() - started
-  Console.print("{name}, {linkage.name}: {elapsed}")
-  if elapsed > time_limit { panic("that's too slow") }
+  history =
+    within_limit("{name}, {linkage.name}", clustering_limit, () => cluster(distances, linkage))
   if history.steps.size != count - 1 { panic("there are {history.steps.size} steps") }
 
   var clusters = List.filled_by(count, item => List.filled(1, item))
@@ -78,16 +74,13 @@ fn check(name: Str, distances: Table<F64>, linkage: Linkage) {
   if history.cut_into(100).max() != 99 { panic("the cut is wrong") }
 }
 
-fn between(points: [(F64, F64)]) -> Table<F64> {
-  Table.filled_by(pairs, points.size, pair => {
-    (p, q) = (points[pair[0]], points[pair[1]])
-    (p.0 - q.0).hypot(p.1 - q.1)
-  })
+fn between(points: [Point]) -> Table<F64> {
+  Table.filled_by(pairs, points.size, pair => distance_of(points, pair))
 }
 
 fn main() {
   var rng = random.new(1)
-  scattered = List.filled_by(count, _ => (rng.float(), rng.float()))
+  scattered = scatter(edit rng, count)
   check("scattered", between(scattered), :farthest)
   check("scattered", between(scattered), :ward)
 

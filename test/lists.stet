@@ -1,16 +1,9 @@
 // Sets many short lists on a large table, and then one long list, and checks every value.
 
-import pairtable { BadEntry, Table, pairs }
+import pairtable { Table, pairs }
+import ./helpers/timing { within_limit }
 
 type Entries = List<(List<Int>, Int)>
-
-fn within_limit(name: Str, limit: Duration, work: fn() fails BadEntry) {
-  started = Clock.monotonic()
-  work()
-  elapsed = Clock.monotonic() - started
-  Console.print("{name}: {elapsed}")
-  if elapsed > limit { panic("that's too slow") }
-}
 
 // These are the entries for every so many cells, and each value is its own cell's number.
 fn spaced_entries(scores: Table<Int>, first: Int, count: Size, spacing: Int) -> Entries {

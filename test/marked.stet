@@ -2,27 +2,20 @@
 
 import pairtable { History, Table, pairs }
 import random
+import ./helpers/points { distance_of, scatter }
+import ./helpers/timing { clustering_limit, within_limit }
 
 const count = 10_000
 
-// A run takes a few seconds. One whose time grew with the cube of the count would take minutes.
-const time_limit = 60s
-
 fn cluster(divisor: F64) -> History<F64> {
   var rng = random.new(1)
-  points = List.filled_by(count, _ => (rng.float(), rng.float()))
+  points = scatter(edit rng, count)
   distances = Table.filled_by(pairs, count, pair => {
-    (p, q) = (points[pair[0]], points[pair[1]])
-    distance = if rng.below(100) == 0 { F64.max_value() } else { (p.0 - q.0).hypot(p.1 - q.1) }
+    distance = if rng.below(100) == 0 { F64.max_value() } else { distance_of(points, pair) }
     distance / divisor
   })
 
-  started = Clock.monotonic()
-  history = distances.cluster_ward()
-  elapsed = Clock.monotonic() - started
-  Console.print("divided by {divisor}: {elapsed}")
-  if elapsed > time_limit { panic("that's too slow") }
-  history
+  within_limit("divided by {divisor}", clustering_limit, () => distances.cluster_ward())
 }
 
 fn main() {

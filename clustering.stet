@@ -244,13 +244,13 @@ fn Table.to_triangle<T: Owned + Copy + Ordered>(self, limits: Limits<T>) -> Tria
 
   if @shape().group_size != 2 { fail :not_pairs }
 
-  step = @shape().step()
+  spacing = @shape().spacing()
   var rows = List<List<T>>()
   for second in 0..@item_count() {
     invariant rows.size == second and @is_copied_to(rows) and @is_fit_before(0, second, limits)
 
     proof row_is_a_run_of_cells(self, second)
-    start = groups_below(second, 2, step)
+    start = groups_below(second, 2, spacing)
     row = @cells[start..start + second]
     for first, distance in row {
       invariant every done in 0..first { row[done] == row[done] }

@@ -2,48 +2,48 @@
 
 // A group is written in ascending order, and each member is at least this much above the one before
 // it: 0 if members may repeat, and 1 if they may not.
-pub type Step = Int where 0 <= it <= 1
+pub type Spacing = Int where 0 <= it <= 1
 
 // The largest Size.
 pub const max_count = 1 << 56
 
 // The number of groups of `size` members that are all below `items`. Each of them either leaves out
 // the last item, or ends with it.
-pub spec fn group_count(items: Int, size: Int, step: Step) -> Int {
+pub spec fn group_count(items: Int, size: Int, spacing: Spacing) -> Int {
   decreases max(items, 0) + max(size, 0)
   claim result >= 0
 
   if size <= 0 { return 1 }
   if items <= 0 { return 0 }
-  group_count(items - 1, size, step) + group_count(items - step, size - 1, step)
+  group_count(items - 1, size, spacing) + group_count(items - spacing, size - 1, spacing)
 }
 
 // Returns the number of groups, or none if that's too large for a Size.
-pub inline fn count_groups(items: Size, size: Size, step: Step) -> Size? {
-  claim (result is not none) == (group_count(items, size, step) <= max_count)
-  claim if result is some(count) { count == group_count(items, size, step) }
+pub inline fn count_groups(items: Size, size: Size, spacing: Spacing) -> Size? {
+  claim (result is not none) == (group_count(items, size, spacing) <= max_count)
+  claim if result is some(count) { count == group_count(items, size, spacing) }
 
-  proof small_counts(items, step)
+  proof small_counts(items, spacing)
 
   // Pairs and triples are the usual case, and a formula spares them the loop's wide divisions.
   if size == 1 { return items }
-  if size == 2 and items < 1 << 28 { return items * (items + 1 - 2 * step) / 2 }
+  if size == 2 and items < 1 << 28 { return items * (items + 1 - 2 * spacing) / 2 }
   if size == 3 and items < 1 << 18 {
-    return items * (items + 1 - 2 * step) * (items + 2 - 4 * step) / 6
+    return items * (items + 1 - 2 * spacing) * (items + 2 - 4 * spacing) / 6
   }
 
-  count_any_groups(items, size, step)
+  count_any_groups(items, size, spacing)
 }
 
-fn count_any_groups(items: Size, size: Size, step: Step) -> Size? {
-  claim (result is not none) == (group_count(items, size, step) <= max_count)
-  claim if result is some(count) { count == group_count(items, size, step) }
+fn count_any_groups(items: Size, size: Size, spacing: Spacing) -> Size? {
+  claim (result is not none) == (group_count(items, size, spacing) <= max_count)
+  claim if result is some(count) { count == group_count(items, size, spacing) }
 
   if size == 0 { return 1 }
 
   // The lowest group uses some items, and its members can move up among the rest.
-  spare = items - 1 - step * (size - 1)
-  proof counts_are_binomials(items, size, step)
+  spare = items - 1 - spacing * (size - 1)
+  proof counts_are_binomials(items, size, spacing)
   if spare < 0 { return 0 }
 
   proof binomial_is_symmetric(spare, size)
@@ -80,26 +80,27 @@ fn binomial(a: Size, b: Size) -> Size? {
   product
 }
 
-pub proof fn small_counts(items: Int, step: Step) {
+pub proof fn small_counts(items: Int, spacing: Spacing) {
   require items >= 0
   decreases items
-  claim group_count(items, 1, step) == items
-  claim 2 * group_count(items, 2, step) == items * (items + 1 - 2 * step)
-  claim 6 * group_count(items, 3, step) == items * (items + 1 - 2 * step) * (items + 2 - 4 * step)
+  claim group_count(items, 1, spacing) == items
+  claim 2 * group_count(items, 2, spacing) == items * (items + 1 - 2 * spacing)
+  claim 6 * group_count(items, 3, spacing)
+    == items * (items + 1 - 2 * spacing) * (items + 2 - 4 * spacing)
 
-  if items > 0 { small_counts(items - 1, step) }
+  if items > 0 { small_counts(items - 1, spacing) }
 }
 
-pub proof fn counts_are_binomials(items: Int, size: Int, step: Step) {
+pub proof fn counts_are_binomials(items: Int, size: Int, spacing: Spacing) {
   require size >= 1
   decreases max(items, 0) + size
 
-  spec spare = items - 1 - step * (size - 1)
-  claim group_count(items, size, step) == if spare < 0 { 0 } else { exact_binomial(spare, size) }
+  spec spare = items - 1 - spacing * (size - 1)
+  claim group_count(items, size, spacing) == if spare < 0 { 0 } else { exact_binomial(spare, size) }
 
   if items > 0 {
-    counts_are_binomials(items - 1, size, step)
-    if size > 1 { counts_are_binomials(items - step, size - 1, step) }
+    counts_are_binomials(items - 1, size, spacing)
+    if size > 1 { counts_are_binomials(items - spacing, size - 1, spacing) }
   }
 }
 

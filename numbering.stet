@@ -2,7 +2,7 @@
 
 part proofs/item_cells
 
-import ./counting { Step, count_groups, counts_are_binomials, group_count }
+import ./counting { Spacing, count_groups, counts_are_binomials, group_count }
 import ./ranking {
   advance, exact_group, exact_rank, groups_below, insert_member, is_group, rank, rank_is_in_range,
   rank_of_pair, rank_of_triple, ranks_differ, unrank, with_member, counts_grow,
@@ -14,7 +14,7 @@ pub type GroupSize = Int where 1 <= it <= 1 << 48
 // Says which groups have a cell. With repeats, a group can hold an item more than once.
 pub data Shape { group_size: GroupSize, has_repeats: Bool }
 
-internal fn Shape.step(self) -> Step {
+internal fn Shape.spacing(self) -> Spacing {
   if @has_repeats { 0 } else { 1 }
 }
 
@@ -39,19 +39,19 @@ pub type Numbering {
   pub readonly item_count: Size,
   pub readonly cell_count: Size,
 }
-  claim @cell_count == group_count(@item_count, @shape.group_size, @shape.step())
+  claim @cell_count == group_count(@item_count, @shape.group_size, @shape.spacing())
 
 Numbering is Equal
 
 pub fn Numbering.new(shape: Shape, item_count: Size) -> Numbering fails Problem {
-  claim fails == (group_count(item_count, shape.group_size, shape.step()) > 1 << 56)
+  claim fails == (group_count(item_count, shape.group_size, shape.spacing()) > 1 << 56)
   claim if succeeds {
     result.shape == shape and result.item_count == item_count
   } else {
     fails :too_many_cells
   }
 
-  cell_count = count_groups(item_count, shape.group_size, shape.step()) else fail :too_many_cells
+  cell_count = count_groups(item_count, shape.group_size, shape.spacing()) else fail :too_many_cells
   Numbering { shape, item_count, cell_count }
 }
 
@@ -95,7 +95,7 @@ pub inline fn Numbering.find_cell(self, members: [Int]) -> Size? {
   claim terminates
   claim (result is not none) == @has_cell(members)
   claim if result is some(cell) {
-    cell == exact_rank(members.sorted(), @shape.step()) and cell < @cell_count
+    cell == exact_rank(members.sorted(), @shape.spacing()) and cell < @cell_count
   }
 
   if members.size != @shape.group_size { return none }
@@ -111,44 +111,46 @@ pub inline fn Numbering.find_cell(self, members: [Int]) -> Size? {
 inline fn Numbering.find_pair(self, a: Int, b: Int) -> Size? {
   proved require @shape.group_size == 2
 
-  step = @shape.step()
+  spacing = @shape.spacing()
   low = min(a, b)
   high = max(a, b)
-  if low < 0 or high >= @item_count or high - low < step { return none }
+  if low < 0 or high >= @item_count or high - low < spacing { return none }
 
-  proof rank_is_in_range([low, high], @item_count, step)
-  rank_of_pair(low, high, step)
+  proof rank_is_in_range([low, high], @item_count, spacing)
+  rank_of_pair(low, high, spacing)
 }
 
 inline fn Numbering.find_triple(self, a: Int, b: Int, c: Int) -> Size? {
   proved require @shape.group_size == 3
 
-  step = @shape.step()
+  spacing = @shape.spacing()
   low = min(min(a, b), c)
   middle = max(min(a, b), min(max(a, b), c))
   high = max(max(a, b), c)
-  if low < 0 or high >= @item_count or middle - low < step or high - middle < step { return none }
+  if low < 0 or high >= @item_count or middle - low < spacing or high - middle < spacing {
+    return none
+  }
 
-  proof rank_is_in_range([low, middle, high], @item_count, step)
-  rank_of_triple(low, middle, high, step)
+  proof rank_is_in_range([low, middle, high], @item_count, spacing)
+  rank_of_triple(low, middle, high, spacing)
 }
 
 fn Numbering.find_group(self, members: [Int]) -> Size? {
   proved require members.size == @shape.group_size
   claim (result is not none) == @has_cell(members)
   claim if result is some(cell) {
-    cell == exact_rank(members.sorted(), @shape.step()) and cell < @cell_count
+    cell == exact_rank(members.sorted(), @shape.spacing()) and cell < @cell_count
   }
 
-  step = @shape.step()
+  spacing = @shape.spacing()
   group = members.sorted()
   if group[0] < 0 or group[group.size - 1] >= @item_count { return none }
   for at in 1..group.size {
-    if group[at] - group[at - 1] < step { return none }
+    if group[at] - group[at - 1] < spacing { return none }
   }
 
-  proof rank_is_in_range(group, @item_count, step)
-  rank(group, step)
+  proof rank_is_in_range(group, @item_count, spacing)
+  rank(group, spacing)
 }
 
 // Returns the number of the members' cell, or fails with the reason that they don't have one.
@@ -172,7 +174,7 @@ pub fn Numbering.members_of(self, cell: Int) -> List<Int>? {
   claim if result is some(members) { @is_group_of(members, cell) and members == @group_at(cell) }
 
   if not 0 <= cell < @cell_count { return none }
-  members = unrank(cell, @item_count, @shape.group_size, @shape.step())
+  members = unrank(cell, @item_count, @shape.group_size, @shape.spacing())
   proof cell_has_one_group(self, members, cell)
   members
 }
@@ -183,14 +185,14 @@ pub spec fn Numbering.group_at(self, cell: Int) -> [Int] {
 
   claim if 0 <= cell < @cell_count { @is_group_of(result, cell) }
 
-  exact_group(cell, @item_count, @shape.group_size, @shape.step())
+  exact_group(cell, @item_count, @shape.group_size, @shape.spacing())
 }
 
 // Whether these are the cell's members, in ascending order.
 pub spec fn Numbering.is_group_of(self, group: [Int], cell: Int) -> Bool {
   group.size == @shape.group_size
-    and is_group(group, @item_count, @shape.step())
-    and exact_rank(group, @shape.step()) == cell
+    and is_group(group, @item_count, @shape.spacing())
+    and exact_rank(group, @shape.spacing()) == cell
 }
 
 // Whether an item is one of a cell's members.
@@ -222,15 +224,15 @@ internal inline fn Numbering.each_from<E>(self, first: Size, visit: fn(Int, [Int
     fails E {
   if first >= @cell_count { return }
 
-  step = @shape.step()
-  var group = unrank(first, @item_count, @shape.group_size, step)
+  spacing = @shape.spacing()
+  var group = unrank(first, @item_count, @shape.group_size, spacing)
   for cell in first..@cell_count {
     // `advance` keeps the group in step with its cell.
     invariant cell == @cell_count or @is_group_of(group, cell)
 
     proof cell_has_one_group(self, group, cell)
     visit(cell, group)
-    if cell + 1 < @cell_count { advance(edit group, @item_count, step) }
+    if cell + 1 < @cell_count { advance(edit group, @item_count, spacing) }
   }
 }
 
@@ -244,26 +246,26 @@ internal inline fn Numbering.each_with<E>(self, item: Size, visit: fn(Int, Int, 
 
   // Each of them is the item and a group that's one smaller.
   size = @shape.group_size
-  step = @shape.step()
-  pool = @item_count - step
-  count = groups_below(pool, size - 1, step)
+  spacing = @shape.spacing()
+  pool = @item_count - spacing
+  count = groups_below(pool, size - 1, spacing)
   proof {
-    counts_are_binomials(@item_count, size, step)
+    counts_are_binomials(@item_count, size, spacing)
     item_has_a_cell_for_each_group(self, item)
   }
 
-  var others = unrank(0, pool, size - 1, step), group = List.filled(size, 0)
+  var others = unrank(0, pool, size - 1, spacing), group = List.filled(size, 0)
   for done in 0..count {
-    invariant done == count or exact_rank(others, step) == done
+    invariant done == count or exact_rank(others, spacing) == done
 
-    insert_member(others, item, @item_count, step, edit group)
+    insert_member(others, item, @item_count, spacing, edit group)
     proof {
-      cell_has_one_group(self, group, exact_rank(group, step))
+      cell_has_one_group(self, group, exact_rank(group, spacing))
       item_cells_are_in_order(self, item, others)
     }
 
-    visit(done, rank(group, step), group)
-    if done + 1 < count { advance(edit others, pool, step) }
+    visit(done, rank(group, spacing), group)
+    if done + 1 < count { advance(edit others, pool, spacing) }
   }
 }
 
@@ -339,8 +341,8 @@ internal proof fn cell_has_one_group(numbering: Numbering, group: [Int], cell: I
   require numbering.is_group_of(group, cell)
   claim 0 <= cell < numbering.cell_count and group == numbering.group_at(cell)
 
-  rank_is_in_range(group, numbering.item_count, numbering.shape.step())
-  ranks_differ(group, numbering.group_at(cell), numbering.item_count, numbering.shape.step())
+  rank_is_in_range(group, numbering.item_count, numbering.shape.spacing())
+  ranks_differ(group, numbering.group_at(cell), numbering.item_count, numbering.shape.spacing())
 }
 
 internal proof fn cell_has_its_members(numbering: Numbering, members: [Int], cell: Int) {

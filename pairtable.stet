@@ -233,9 +233,9 @@ pub fn Table.add_item<T: Owned, E>(edit self, value_of: fn([Int]) -> T fails E) 
   }
 
   item = @item_count()
-  proof cells_limit_items(item, @shape().group_size, @shape().step())
+  proof cells_limit_items(item, @shape().group_size, @shape().spacing())
   grown = Numbering.new(@shape(), item + 1)
-  proof counts_grow(item, item + 1, @shape().group_size, @shape().step())
+  proof counts_grow(item, item + 1, @shape().group_size, @shape().spacing())
   added = grown.values_from(@cells.size, value_of)
   @cells.append(added)
   @numbering = grown
@@ -253,7 +253,7 @@ pub fn Table.subset<T: Owned + Copy>(self, items: [Int]) -> Table<T> fails Probl
   @numbering.check_items(items, items.size, may_repeat: false)
   proof {
     pigeonhole_in_range(items, item => item, 0, @item_count())
-    counts_grow(items.size, @item_count(), @shape().group_size, @shape().step())
+    counts_grow(items.size, @item_count(), @shape().group_size, @shape().spacing())
   }
 
   chosen = Numbering.new(@shape(), items.size)

@@ -28,7 +28,7 @@ pub proof fn cells_are_not_shared(numbering: Numbering, a: [Int], b: [Int]) {
   require numbering.find_cell(a) is some(cell) and numbering.find_cell(b) == cell
   claim is_permutation(a, b)
 
-  ranks_differ(a.sorted(), b.sorted(), numbering.item_count, numbering.shape.step())
+  ranks_differ(a.sorted(), b.sorted(), numbering.item_count, numbering.shape.spacing())
 }
 
 // Cell numbers have no gaps: each one converts to members that reach it.
@@ -43,7 +43,7 @@ pub proof fn members_come_back(numbering: Numbering, members: [Int], cell: Size)
   claim numbering.members_of(cell) is some(group) and group == members.sorted()
 
   if numbering.members_of(cell) is some(group) {
-    ranks_differ(group, members.sorted(), numbering.item_count, numbering.shape.step())
+    ranks_differ(group, members.sorted(), numbering.item_count, numbering.shape.spacing())
   }
 }
 

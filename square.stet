@@ -88,7 +88,7 @@ pub fn Table.from_square_reconciled<T: Owned + Copy + Equal, E>(
         }
       } by {
         if layout.find_cell([j, i]) == layout.find_cell([row, column]) {
-          ranks_differ([i, j], [row, column], rows.size, layout.shape.step())
+          ranks_differ([i, j], [row, column], rows.size, layout.shape.spacing())
         }
       }
 
@@ -122,26 +122,26 @@ fn lower_triangle<T: Owned + Copy>(rows: [List<T>], diagonal: Diagonal) -> Table
   claim result.is_lower_triangle_of(rows, diagonal)
 
   shape = if diagonal is :keep_diagonal { pairs_with_repeats } else { pairs }
-  step = shape.step()
+  spacing = shape.spacing()
   layout = Numbering.new(shape, rows.size) catch _ { panic("a square is larger than its triangle") }
   var cells = List<T>()
   cells.reserve_exact(layout.cell_count)
   for row, values in rows {
-    invariant cells.size == group_count(row, 2, step)
+    invariant cells.size == group_count(row, 2, spacing)
     invariant every high in 0..row {
-      every low in 0..high + 1 - step {
-        group_count(high, 2, step) + low < cells.size
-          and identical(cells[group_count(high, 2, step) + low], rows[high][low])
+      every low in 0..high + 1 - spacing {
+        group_count(high, 2, spacing) + low < cells.size
+          and identical(cells[group_count(high, 2, spacing) + low], rows[high][low])
       }
     }
 
-    proof small_counts(row + 1 - step, step)
-    cells.extend(values[..row + 1 - step])
+    proof small_counts(row + 1 - spacing, spacing)
+    cells.extend(values[..row + 1 - spacing])
   }
 
   prove every high in 0..rows.size {
-    every low in 0..high + 1 - step {
-      layout.find_cell([high, low]) == group_count(high, 2, step) + low
+    every low in 0..high + 1 - spacing {
+      layout.find_cell([high, low]) == group_count(high, 2, spacing) + low
     }
   }
 
@@ -191,7 +191,7 @@ pub spec fn Table.is_lower_triangle_of(self, rows: [List<T>], diagonal: Diagonal
     and @item_count() == rows.size
     and @shape() == Shape { group_size: 2, has_repeats: diagonal is :keep_diagonal }
     and every row in 0..rows.size {
-      every column in 0..row + 1 - @shape().step() {
+      every column in 0..row + 1 - @shape().spacing() {
         identical(@get([row, column]), some(rows[row][column]))
       }
     }
@@ -207,7 +207,7 @@ pub spec fn Table.is_reconciled_before<T: Owned + Equal, E>(
   reconcile: fn(Mismatch, T, T) -> T fails E,
 ) -> Bool {
   is_square(rows) and every i in 0..rows.size {
-    every j in i + @shape().step()..rows.size {
+    every j in i + @shape().spacing()..rows.size {
       if i < j and rows[i][j] != rows[j][i] and (i < row or (i == row and j < column)) {
         reconcile(Mismatch { row: i, column: j }, rows[i][j], rows[j][i]) returns value
           and identical(@get([j, i]), some(value))

@@ -29,21 +29,21 @@ spec fn is_nan_at_step<T: Owned + Ordered>(problem: ClusterProblem) -> Bool {
 proof fn row_is_a_run_of_cells<T: Owned>(table: Table<T>, second: Int) {
   require table.shape().group_size == 2, 0 <= second < table.item_count()
 
-  spec start = group_count(second, 2, table.shape().step())
+  spec start = group_count(second, 2, table.shape().spacing())
   claim start + second <= table.cells.size
   claim every first in 0..second {
     identical(table.get([first, second]), some(table.cells[start + first]))
       and identical(table.get([second, first]), some(table.cells[start + first]))
   }
 
-  step = table.shape().step()
-  counts_grow(second + 1, table.item_count(), 2, step)
-  small_counts(second + 1 - step, step)
+  spacing = table.shape().spacing()
+  counts_grow(second + 1, table.item_count(), 2, spacing)
+  small_counts(second + 1 - spacing, spacing)
   prove every first in 0..second {
     table.numbering.find_cell([first, second]) == start + first
       and table.numbering.find_cell([second, first]) == start + first
   } by {
-    small_counts(first, step)
+    small_counts(first, spacing)
   }
 }
 

@@ -3,78 +3,86 @@
 part of numbering
 
 // The other members of a group that holds the item. It undoes `with_member`.
-spec fn without_member(group: [Int], item: Int, step: Step) -> [Int] {
+spec fn without_member(group: [Int], item: Int, spacing: Spacing) -> [Int] {
   if group.size == 0 { return [] }
   highest = group[group.size - 1]
   if highest == item { return group[..group.size - 1] }
-  without_member(group[..group.size - 1], item, step) + [highest - step]
+  without_member(group[..group.size - 1], item, spacing) + [highest - spacing]
 }
 
-proof fn member_can_be_taken_out(group: [Int], item: Int, items: Int, step: Step) {
-  require is_group(group, items, step), group.has(item)
+proof fn member_can_be_taken_out(group: [Int], item: Int, items: Int, spacing: Spacing) {
+  require is_group(group, items, spacing), group.has(item)
   decreases group.size
 
-  spec others = without_member(group, item, step)
-  claim others.size == group.size - 1 and is_group(others, items - step, step)
-  claim with_member(others, item, step) == group
+  spec others = without_member(group, item, spacing)
+  claim others.size == group.size - 1 and is_group(others, items - spacing, spacing)
+  claim with_member(others, item, spacing) == group
 
   highest = group[group.size - 1]
   if highest != item {
-    member_can_be_taken_out(group[..group.size - 1], item, highest + 1 - step, step)
+    member_can_be_taken_out(group[..group.size - 1], item, highest + 1 - spacing, spacing)
   }
 }
 
-proof fn member_can_be_put_in(others: [Int], item: Int, items: Int, step: Step) {
-  require is_group(others, items - step, step), 0 <= item < items
+proof fn member_can_be_put_in(others: [Int], item: Int, items: Int, spacing: Spacing) {
+  require is_group(others, items - spacing, spacing), 0 <= item < items
   decreases others.size
-  claim is_group(with_member(others, item, step), items, step)
-    and with_member(others, item, step).has(item)
+  claim is_group(with_member(others, item, spacing), items, spacing)
+    and with_member(others, item, spacing).has(item)
 
-  if others.size > 0 and others[others.size - 1] + step > item {
-    member_can_be_put_in(others[..others.size - 1], item, others[others.size - 1] + 1, step)
+  if others.size > 0 and others[others.size - 1] + spacing > item {
+    member_can_be_put_in(others[..others.size - 1], item, others[others.size - 1] + 1, spacing)
   }
 }
 
 // Of two groups, the one whose highest member is lower comes first.
-proof fn highest_member_decides(a: [Int], b: [Int], items: Int, step: Step) {
-  require a.size == b.size, a.size > 0, is_group(a, items, step), is_group(b, items, step)
-  claim if a[a.size - 1] < b[b.size - 1] { exact_rank(a, step) < exact_rank(b, step) }
+proof fn highest_member_decides(a: [Int], b: [Int], items: Int, spacing: Spacing) {
+  require a.size == b.size, a.size > 0, is_group(a, items, spacing), is_group(b, items, spacing)
+  claim if a[a.size - 1] < b[b.size - 1] { exact_rank(a, spacing) < exact_rank(b, spacing) }
 
   last = a.size - 1
-  rank_is_in_range(a, a[last] + 1, step)
+  rank_is_in_range(a, a[last] + 1, spacing)
 
   // b comes after every group whose members are all below its highest, and a is one of those.
-  if a[last] < b[last] { counts_grow(a[last] + 1, b[last], a.size, step) }
+  if a[last] < b[last] { counts_grow(a[last] + 1, b[last], a.size, spacing) }
 }
 
-proof fn new_member_keeps_order(a: [Int], b: [Int], item: Int, items: Int, step: Step) {
-  require a.size == b.size, is_group(a, items - step, step), is_group(b, items - step, step)
-  require 0 <= item < items, exact_rank(a, step) < exact_rank(b, step)
+proof fn new_member_keeps_order(a: [Int], b: [Int], item: Int, items: Int, spacing: Spacing) {
+  require a.size == b.size,
+    is_group(a, items - spacing, spacing),
+    is_group(b, items - spacing, spacing)
+  require 0 <= item < items, exact_rank(a, spacing) < exact_rank(b, spacing)
   decreases a.size
-  claim exact_rank(with_member(a, item, step), step) < exact_rank(with_member(b, item, step), step)
+  claim exact_rank(with_member(a, item, spacing), spacing)
+    < exact_rank(with_member(b, item, spacing), spacing)
 
   last = a.size - 1
-  highest_member_decides(b, a, items - step, step)
-  if b[last] + step > item {
+  highest_member_decides(b, a, items - spacing, spacing)
+  if b[last] + spacing > item {
     if a[last] == b[last] {
-      new_member_keeps_order(a[..last], b[..last], item, items, step)
+      new_member_keeps_order(a[..last], b[..last], item, items, spacing)
     } else {
-      member_can_be_put_in(a, item, items, step)
-      member_can_be_put_in(b, item, items, step)  // So both are still groups.
+      member_can_be_put_in(a, item, items, spacing)
+      member_can_be_put_in(b, item, items, spacing)  // So both are still groups.
 
       // b's highest member stays above both a's and the item.
-      highest_member_decides(with_member(a, item, step), with_member(b, item, step), items, step)
+      highest_member_decides(
+        with_member(a, item, spacing),
+        with_member(b, item, spacing),
+        items,
+        spacing,
+      )
     }
   }
 }
 
 // The cells that an item has with each group that's one smaller, in the order of those groups.
 spec fn Numbering.item_cells(self, item: Int) -> [Int] {
-  step = @shape.step()
-  pool = @item_count - step
+  spacing = @shape.spacing()
+  pool = @item_count - spacing
   size = @shape.group_size - 1
-  range_list(0, group_count(pool, size, step)).map(at => {
-    exact_rank(with_member(exact_group(at, pool, size, step), item, step), step)
+  range_list(0, group_count(pool, size, spacing)).map(at => {
+    exact_rank(with_member(exact_group(at, pool, size, spacing), item, spacing), spacing)
   })
 }
 
@@ -93,38 +101,38 @@ proof fn item_cells_are_complete(numbering: Numbering, item: Int) {
   require 0 <= item < numbering.item_count
   claim numbering.are_all_cells(numbering.item_cells(item), item, true)
 
-  step = numbering.shape.step()
+  spacing = numbering.shape.spacing()
   items = numbering.item_count
   size = numbering.shape.group_size - 1
   cells = numbering.item_cells(item)
   prove every at, cell in cells {
     0 <= cell < numbering.cell_count and numbering.holds(cell, item)
   } by {
-    others = exact_group(at, items - step, size, step)
-    member_can_be_put_in(others, item, items, step)
-    cell_has_one_group(numbering, with_member(others, item, step), cell)
+    others = exact_group(at, items - spacing, size, spacing)
+    member_can_be_put_in(others, item, items, spacing)
+    cell_has_one_group(numbering, with_member(others, item, spacing), cell)
   }
 
   prove every j in 0..cells.size {
     every i in 0..j { cells[i] < cells[j] }
   } by {
     new_member_keeps_order(
-      exact_group(i, items - step, size, step),
-      exact_group(j, items - step, size, step),
+      exact_group(i, items - spacing, size, spacing),
+      exact_group(j, items - spacing, size, spacing),
       item,
       items,
-      step,
+      spacing,
     )
   }
 
   prove every cell in 0..numbering.cell_count {
     if numbering.holds(cell, item) { cells.has(cell) }
   } by {
-    others = without_member(numbering.group_at(cell), item, step)
-    at = exact_rank(others, step)
-    member_can_be_taken_out(numbering.group_at(cell), item, items, step)
-    rank_is_in_range(others, items - step, step)
-    ranks_differ(others, exact_group(at, items - step, size, step), items - step, step)
+    others = without_member(numbering.group_at(cell), item, spacing)
+    at = exact_rank(others, spacing)
+    member_can_be_taken_out(numbering.group_at(cell), item, items, spacing)
+    rank_is_in_range(others, items - spacing, spacing)
+    ranks_differ(others, exact_group(at, items - spacing, size, spacing), items - spacing, spacing)
     prove cells[at] == cell
   }
 }
@@ -156,9 +164,9 @@ proof fn cells_are_counted(
 proof fn item_has_a_cell_for_each_group(numbering: Numbering, item: Int) {
   require 0 <= item < numbering.item_count
 
-  spec step = numbering.shape.step()
+  spec spacing = numbering.shape.spacing()
   claim numbering.count_with(item, numbering.cell_count)
-    == group_count(numbering.item_count - step, numbering.shape.group_size - 1, step)
+    == group_count(numbering.item_count - spacing, numbering.shape.group_size - 1, spacing)
 
   item_cells_are_complete(numbering, item)
   cells_are_counted(numbering, numbering.item_cells(item), item, true, numbering.cell_count)
@@ -166,19 +174,19 @@ proof fn item_has_a_cell_for_each_group(numbering: Numbering, item: Int) {
 
 // The nth group that's one smaller makes the nth of the item's cells.
 proof fn item_cells_are_in_order(numbering: Numbering, item: Int, others: [Int]) {
-  spec step = numbering.shape.step()
+  spec spacing = numbering.shape.spacing()
 
   require 0 <= item < numbering.item_count, others.size == numbering.shape.group_size - 1
-  require is_group(others, numbering.item_count - step, step)
+  require is_group(others, numbering.item_count - spacing, spacing)
 
-  claim numbering.count_with(item, exact_rank(with_member(others, item, step), step))
-    == exact_rank(others, step)
+  claim numbering.count_with(item, exact_rank(with_member(others, item, spacing), spacing))
+    == exact_rank(others, spacing)
 
-  pool = numbering.item_count - step
-  at = exact_rank(others, step)
+  pool = numbering.item_count - spacing
+  at = exact_rank(others, spacing)
   cells = numbering.item_cells(item)
-  rank_is_in_range(others, pool, step)
-  ranks_differ(others, exact_group(at, pool, others.size, step), pool, step)
+  rank_is_in_range(others, pool, spacing)
+  ranks_differ(others, exact_group(at, pool, others.size, spacing), pool, spacing)
   item_cells_are_complete(numbering, item)
   cells_are_counted(numbering, cells, item, true, cells[at])
 }
@@ -207,29 +215,29 @@ internal spec fn skipping(group: [Int], item: Int) -> [Int] {
   group.map(member => if member < item { member } else { member + 1 })
 }
 
-proof fn skipping_keeps_order(a: [Int], b: [Int], item: Int, items: Int, step: Step) {
-  require a.size == b.size, is_group(a, items, step), is_group(b, items, step)
-  require exact_rank(a, step) < exact_rank(b, step)
+proof fn skipping_keeps_order(a: [Int], b: [Int], item: Int, items: Int, spacing: Spacing) {
+  require a.size == b.size, is_group(a, items, spacing), is_group(b, items, spacing)
+  require exact_rank(a, spacing) < exact_rank(b, spacing)
   decreases a.size
-  claim exact_rank(skipping(a, item), step) < exact_rank(skipping(b, item), step)
+  claim exact_rank(skipping(a, item), spacing) < exact_rank(skipping(b, item), spacing)
 
   last = a.size - 1
   if a[last] == b[last] {
-    skipping_keeps_order(a[..last], b[..last], item, items, step)
+    skipping_keeps_order(a[..last], b[..last], item, items, spacing)
     prove skipping(a, item)[..last] == skipping(a[..last], item)
     prove skipping(b, item)[..last] == skipping(b[..last], item)
   } else {
-    highest_member_decides(skipping(a, item), skipping(b, item), items + 1, step)
+    highest_member_decides(skipping(a, item), skipping(b, item), items + 1, spacing)
   }
 }
 
 // The cells that don't hold an item, in the order of the groups that they'd have without it.
 spec fn Numbering.other_cells(self, item: Int) -> [Int] {
-  step = @shape.step()
+  spacing = @shape.spacing()
   pool = @item_count - 1
   size = @shape.group_size
-  range_list(0, group_count(pool, size, step)).map(at => {
-    exact_rank(skipping(exact_group(at, pool, size, step), item), step)
+  range_list(0, group_count(pool, size, spacing)).map(at => {
+    exact_rank(skipping(exact_group(at, pool, size, spacing), item), spacing)
   })
 }
 
@@ -237,25 +245,25 @@ proof fn other_cells_are_complete(numbering: Numbering, item: Int) {
   require 0 <= item < numbering.item_count
   claim numbering.are_all_cells(numbering.other_cells(item), item, false)
 
-  step = numbering.shape.step()
+  spacing = numbering.shape.spacing()
   pool = numbering.item_count - 1
   size = numbering.shape.group_size
   cells = numbering.other_cells(item)
   prove every at, cell in cells {
     0 <= cell < numbering.cell_count and not numbering.holds(cell, item)
   } by {
-    cell_has_one_group(numbering, skipping(exact_group(at, pool, size, step), item), cell)
+    cell_has_one_group(numbering, skipping(exact_group(at, pool, size, spacing), item), cell)
   }
 
   prove every j in 0..cells.size {
     every i in 0..j { cells[i] < cells[j] }
   } by {
     skipping_keeps_order(
-      exact_group(i, pool, size, step),
-      exact_group(j, pool, size, step),
+      exact_group(i, pool, size, spacing),
+      exact_group(j, pool, size, spacing),
       item,
       pool,
-      step,
+      spacing,
     )
   }
 
@@ -263,10 +271,10 @@ proof fn other_cells_are_complete(numbering: Numbering, item: Int) {
     if not numbering.holds(cell, item) { cells.has(cell) }
   } by {
     group = numbering.group_at(cell).map(member => if member < item { member } else { member - 1 })
-    at = exact_rank(group, step)
+    at = exact_rank(group, spacing)
     prove skipping(group, item) == numbering.group_at(cell)
-    rank_is_in_range(group, pool, step)
-    ranks_differ(group, exact_group(at, pool, size, step), pool, step)
+    rank_is_in_range(group, pool, spacing)
+    ranks_differ(group, exact_group(at, pool, size, spacing), pool, spacing)
     prove cells[at] == cell
   }
 }

@@ -43,26 +43,26 @@ pub fn Table.set_many(edit self, take entries: List<(List<Int>, T)>) fails BadEn
 }
 
 // Returns each entry's cell, or fails at the first bad entry.
-fn listed_cells<T: Owned>(layout: Numbering, entries: [(List<Int>, T)]) -> List<Size>
+fn listed_cells<T: Owned>(numbering: Numbering, entries: [(List<Int>, T)]) -> List<Size>
     fails BadEntry {
-  claim succeeds == are_good_before(layout, entries, entries.size)
-  claim if fails BadEntry(bad) { bad.is_first_in(layout, entries) }
+  claim succeeds == are_good_before(numbering, entries, entries.size)
+  claim if fails BadEntry(bad) { bad.is_first_in(numbering, entries) }
   claim if succeeds {
     result.size == entries.size
-      and every at, cell in result { layout.find_cell(entries[at].0) == cell }
+      and every at, cell in result { numbering.find_cell(entries[at].0) == cell }
   }
 
   // Groups are told apart by their cells, since their members can be in any order.
   var cells = List<Size>(), positions = Map<Size, Int>()
   for position, (members, _) in entries {
-    invariant cells.size == position and are_good_before(layout, entries, position)
+    invariant cells.size == position and are_good_before(numbering, entries, position)
     invariant every at, cell in cells {
-      layout.find_cell(entries[at].0) == cell and positions.get(cell) == at
+      numbering.find_cell(entries[at].0) == cell and positions.get(cell) == at
     }
 
     invariant every cell, at in positions { cells.get(at) == cell }
 
-    cell = layout.cell_of(members) catch problem {
+    cell = numbering.cell_of(members) catch problem {
       fail BadEntry { position, problem: :refused(problem) }
     }
 
@@ -79,13 +79,13 @@ fn listed_cells<T: Owned>(layout: Numbering, entries: [(List<Int>, T)]) -> List<
 
 // Whether each entry before `end` has a cell, and no two have the same one.
 pub spec fn are_good_before<T: Owned>(
-  layout: Numbering,
+  numbering: Numbering,
   entries: [(List<Int>, T)],
   end: Int,
 ) -> Bool {
   0 <= end <= entries.size and every at in 0..end {
-    layout.has_cell(entries[at].0) and every earlier in 0..at {
-      layout.find_cell(entries[earlier].0) != layout.find_cell(entries[at].0)
+    numbering.has_cell(entries[at].0) and every earlier in 0..at {
+      numbering.find_cell(entries[earlier].0) != numbering.find_cell(entries[at].0)
     }
   }
 }
@@ -93,14 +93,14 @@ pub spec fn are_good_before<T: Owned>(
 // Whether this is the first bad entry, and its problem is true of it.
 pub spec fn BadEntry.is_first_in<T: Owned>(
   self,
-  layout: Numbering,
+  numbering: Numbering,
   entries: [(List<Int>, T)],
 ) -> Bool {
-  @position < entries.size and are_good_before(layout, entries, @position) and match @problem {
+  @position < entries.size and are_good_before(numbering, entries, @position) and match @problem {
     :refused(problem) =>
-      layout.cell_of(entries[@position].0) fails Problem(reason) and reason == problem
+      numbering.cell_of(entries[@position].0) fails Problem(reason) and reason == problem
     :already_listed(earlier) => 0 <= earlier < @position
-      and layout.find_cell(entries[earlier].0) == layout.find_cell(entries[@position].0)
+      and numbering.find_cell(entries[earlier].0) == numbering.find_cell(entries[@position].0)
   }
 }
 

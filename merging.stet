@@ -179,14 +179,15 @@ pub spec fn Table.can_merge_cell<T: Owned + Copy, E>(
 }
 
 // The cells that a merge asks its rule about.
-pub spec fn cells_to_merge(layout: Numbering, kept: Int, dropped: Int) -> [Int] {
+pub spec fn cells_to_merge(numbering: Numbering, kept: Int, dropped: Int) -> [Int] {
   opaque
-  layout.cells_with(kept, layout.cell_count).filter(cell => not layout.holds(cell, dropped))
+  numbering.cells_with(kept, numbering.cell_count)
+    .filter(cell => not numbering.holds(cell, dropped))
 }
 
 // A cell's members apart from an item, in ascending order.
-pub spec fn others_in(layout: Numbering, cell: Int, item: Int) -> [Int] {
-  layout.group_at(cell).filter(member => member != item)
+pub spec fn others_in(numbering: Numbering, cell: Int, item: Int) -> [Int] {
+  numbering.group_at(cell).filter(member => member != item)
 }
 
 // The values that a cell's other members have with each mix of the two items, from all `kept` to
@@ -198,18 +199,18 @@ pub spec fn Table.values_to_merge(self, cell: Int, kept: Int, dropped: Int) -> [
 }
 
 // A cell's members, with `dropped` in place of `kept` so many times.
-pub spec fn mix_of(layout: Numbering, cell: Int, kept: Int, dropped: Int, count: Int) -> [Int] {
-  others = others_in(layout, cell, kept)
-  repeats = layout.shape.group_size - others.size
+pub spec fn mix_of(numbering: Numbering, cell: Int, kept: Int, dropped: Int, count: Int) -> [Int] {
+  others = others_in(numbering, cell, kept)
+  repeats = numbering.shape.group_size - others.size
   others + range_list(0, repeats).map(at => if at < count { dropped } else { kept })
 }
 
 // The cell of those members. `mixes_have_cells` proves that a merge never needs the `else`.
-pub spec fn mix_cell(layout: Numbering, cell: Int, kept: Int, dropped: Int, count: Int) -> Int {
+pub spec fn mix_cell(numbering: Numbering, cell: Int, kept: Int, dropped: Int, count: Int) -> Int {
   opaque
 
-  claim if 0 <= cell < layout.cell_count { 0 <= result < layout.cell_count }
+  claim if 0 <= cell < numbering.cell_count { 0 <= result < numbering.cell_count }
 
-  mix = mix_of(layout, cell, kept, dropped, count)
-  if layout.has_cell(mix) and layout.find_cell(mix) is some(found) { found } else { cell }
+  mix = mix_of(numbering, cell, kept, dropped, count)
+  if numbering.has_cell(mix) and numbering.find_cell(mix) is some(found) { found } else { cell }
 }

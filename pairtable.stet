@@ -311,16 +311,16 @@ pub fn Table.swap_items(edit self, a: Int, b: Int) fails Problem {
   }
 
   @numbering.check_items([a, b], 2, may_repeat: true)
-  spec layout = @numbering
+  spec numbering = @numbering
   spec before = @cells
-  proof visits_swap_every_pair(layout, a, b)
+  proof visits_swap_every_pair(numbering, a, b)
   var mirror = List<Int>()
   @numbering.each_with(a, (done, cell, members) => {
     invariant every at, value in @cells {
-      identical(some(value), before.get(swapped_from(layout, at, a, b, done)))
+      identical(some(value), before.get(swapped_from(numbering, at, a, b, done)))
     }
 
-    proof visit_swaps_one_pair(layout, cell, a, b, done)
+    proof visit_swaps_one_pair(numbering, cell, a, b, done)
 
     // The lemmas count members by `count_of`.
     prove members.count(member => member == a) == members.count_of(a)
@@ -335,7 +335,7 @@ pub fn Table.swap_items(edit self, a: Int, b: Int) fails Problem {
         mirror.push(if member == a { b } else if member == b { a } else { member })
       }
 
-      proof mirror_has_a_cell(layout, cell, a, b)
+      proof mirror_has_a_cell(numbering, cell, a, b)
       @cells.swap(cell, @numbering.find_cell(mirror) else panic("a mirror image has a cell"))
     }
   })
@@ -390,26 +390,28 @@ pub fn Table.remove_item(edit self, item: Int, gap: Gap = :shift_down) fails Pro
 
 // Moves the cells that hold an item to the end. The others keep their order, which is the one that
 // they have once the later items are renumbered.
-fn move_to_end<T: Owned>(edit cells: [T], layout: Numbering, item: Size) {
-  proved require cells.size == layout.cell_count and item < layout.item_count
-  claim is_closed_up(cells, old cells, layout, item, cells.size)
+fn move_to_end<T: Owned>(edit cells: [T], numbering: Numbering, item: Size) {
+  proved require cells.size == numbering.cell_count and item < numbering.item_count
+  claim is_closed_up(cells, old cells, numbering, item, cells.size)
 
   spec before = cells
   var passed = 0, next = 0
-  layout.each_with(item, (done, cell, _) => {
-    invariant passed == done and done == layout.count_with(item, next) and 0 <= next <= cells.size
-    invariant is_closed_up(cells, before, layout, item, next)
+  numbering.each_with(item, (done, cell, _) => {
+    invariant passed == done
+      and done == numbering.count_with(item, next)
+      and 0 <= next <= cells.size
+    invariant is_closed_up(cells, before, numbering, item, next)
 
     // `next` is just past the last of the item's cells that was visited.
-    invariant next == 0 or layout.holds(next - 1, item)
+    invariant next == 0 or numbering.holds(next - 1, item)
 
-    proof no_cell_is_between(layout, item, next, cell)
+    proof no_cell_is_between(numbering, item, next, cell)
     move_down(edit cells, next, cell, done)
     passed = done + 1
     next = cell + 1
   })
 
-  proof no_cell_is_between(layout, item, next, cells.size)
+  proof no_cell_is_between(numbering, item, next, cells.size)
   move_down(edit cells, next, cells.size, passed)
 }
 

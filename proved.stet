@@ -413,15 +413,15 @@ proof fn pair_has_two_values(table: Table<Int>, kept: Int, dropped: Int, other: 
     and others_in(table.numbering, cell, kept) == [other]
     and table.values_to_merge(cell, kept, dropped) == [table.cells[cell], table.cells[second]]
 
-  layout = table.numbering
-  if layout.find_cell([other, kept]) is some(cell) {
-    cell_has_its_members(layout, [other, kept], cell)
-    prove layout.group_at(cell) == [min(other, kept), max(other, kept)]
-    prove others_in(layout, cell, kept) == [other]
-    prove mix_of(layout, cell, kept, dropped, 0) == [other, kept]
-    prove mix_of(layout, cell, kept, dropped, 1) == [other, dropped]
-    mixes_have_cells(layout, cell, kept, dropped, 0)
-    mixes_have_cells(layout, cell, kept, dropped, 1)
+  numbering = table.numbering
+  if numbering.find_cell([other, kept]) is some(cell) {
+    cell_has_its_members(numbering, [other, kept], cell)
+    prove numbering.group_at(cell) == [min(other, kept), max(other, kept)]
+    prove others_in(numbering, cell, kept) == [other]
+    prove mix_of(numbering, cell, kept, dropped, 0) == [other, kept]
+    prove mix_of(numbering, cell, kept, dropped, 1) == [other, dropped]
+    mixes_have_cells(numbering, cell, kept, dropped, 0)
+    mixes_have_cells(numbering, cell, kept, dropped, 1)
   }
 }
 

@@ -70,25 +70,25 @@ pub fn Table.from_square_reconciled<T: Owned + Copy + Equal, E>(
 
   check_square(rows)
   var imported = lower_triangle(rows, diagonal)
-  spec layout = imported.numbering
+  spec numbering = imported.numbering
   spec var asked = 0
   for row in 0..rows.size {
     invariant asked == count_mismatches(rows, row, 0)
 
     for column in row + 1..rows.size {
       invariant asked == count_mismatches(rows, row, column)
-      invariant imported.numbering == layout
+      invariant imported.numbering == numbering
         and imported.is_reconciled_before(rows, row, column, reconcile)
 
       prove every i in 0..rows.size {
         every j in i..rows.size {
-          if layout.find_cell([j, i]) == layout.find_cell([row, column]) {
+          if numbering.find_cell([j, i]) == numbering.find_cell([row, column]) {
             i == row and j == column
           }
         }
       } by {
-        if layout.find_cell([j, i]) == layout.find_cell([row, column]) {
-          ranks_differ([i, j], [row, column], rows.size, layout.shape.spacing())
+        if numbering.find_cell([j, i]) == numbering.find_cell([row, column]) {
+          ranks_differ([i, j], [row, column], rows.size, numbering.shape.spacing())
         }
       }
 
@@ -123,9 +123,12 @@ fn lower_triangle<T: Owned + Copy>(rows: [List<T>], diagonal: Diagonal) -> Table
 
   shape = if diagonal is :keep_diagonal { pairs_with_repeats } else { pairs }
   spacing = shape.spacing()
-  layout = Numbering.new(shape, rows.size) catch _ { panic("a square is larger than its triangle") }
+  numbering = Numbering.new(shape, rows.size) catch _ {
+    panic("a square is larger than its triangle")
+  }
+
   var cells = List<T>()
-  cells.reserve_exact(layout.cell_count)
+  cells.reserve_exact(numbering.cell_count)
   for row, values in rows {
     invariant cells.size == group_count(row, 2, spacing)
     invariant every high in 0..row {
@@ -141,11 +144,11 @@ fn lower_triangle<T: Owned + Copy>(rows: [List<T>], diagonal: Diagonal) -> Table
 
   prove every high in 0..rows.size {
     every low in 0..high + 1 - spacing {
-      layout.find_cell([high, low]) == group_count(high, 2, spacing) + low
+      numbering.find_cell([high, low]) == group_count(high, 2, spacing) + low
     }
   }
 
-  Table { numbering: layout, cells }
+  Table { numbering, cells }
 }
 
 pub spec fn is_square<T: Exact>(rows: [List<T>]) -> Bool {

@@ -25,25 +25,25 @@ spec fn Table.are_merged_cells<T: Owned + Copy, E>(
 }
 
 // How many of the first `done` cells that hold `kept` the rule is asked about.
-spec fn count_asked(layout: Numbering, kept: Int, dropped: Int, done: Int) -> Int {
+spec fn count_asked(numbering: Numbering, kept: Int, dropped: Int, done: Int) -> Int {
   opaque
 
   claim if done == 0 { result == 0 }
-  claim if done == layout.count_with(kept, layout.cell_count) {
-    result == cells_to_merge(layout, kept, dropped).size
+  claim if done == numbering.count_with(kept, numbering.cell_count) {
+    result == cells_to_merge(numbering, kept, dropped).size
   }
 
-  cells = layout.cells_with(kept, layout.cell_count)
-  cells[..done.clamp(0, cells.size)].filter(cell => not layout.holds(cell, dropped)).size
+  cells = numbering.cells_with(kept, numbering.cell_count)
+  cells[..done.clamp(0, cells.size)].filter(cell => not numbering.holds(cell, dropped)).size
 }
 
-proof fn visit_asks_once(layout: Numbering, kept: Int, dropped: Int, cell: Int, done: Int) {
-  require 0 <= cell < layout.cell_count, layout.holds(cell, kept)
-  require layout.count_with(kept, cell) == done
-  claim count_asked(layout, kept, dropped, done + 1)
-    == count_asked(layout, kept, dropped, done) + Int(not layout.holds(cell, dropped))
+proof fn visit_asks_once(numbering: Numbering, kept: Int, dropped: Int, cell: Int, done: Int) {
+  require 0 <= cell < numbering.cell_count, numbering.holds(cell, kept)
+  require numbering.count_with(kept, cell) == done
+  claim count_asked(numbering, kept, dropped, done + 1)
+    == count_asked(numbering, kept, dropped, done) + Int(not numbering.holds(cell, dropped))
 
-  cells = layout.cells_with(kept, layout.cell_count)
+  cells = numbering.cells_with(kept, numbering.cell_count)
   prove cells[..done + 1] == cells[..done] + [cell]
 }
 
@@ -99,38 +99,44 @@ proof fn count_among_repeats(repeats: Int, kept: Int, dropped: Int, count: Int, 
   }
 }
 
-pub proof fn mixes_have_cells(layout: Numbering, cell: Int, kept: Int, dropped: Int, count: Int) {
-  require 0 <= cell < layout.cell_count, 0 <= dropped < layout.item_count
-  require layout.holds(cell, kept), not layout.holds(cell, dropped)
-  claim layout.has_cell(mix_of(layout, cell, kept, dropped, count))
-    and layout.find_cell(mix_of(layout, cell, kept, dropped, count)) is some(found)
-    and found == mix_cell(layout, cell, kept, dropped, count)
+pub proof fn mixes_have_cells(
+  numbering: Numbering,
+  cell: Int,
+  kept: Int,
+  dropped: Int,
+  count: Int,
+) {
+  require 0 <= cell < numbering.cell_count, 0 <= dropped < numbering.item_count
+  require numbering.holds(cell, kept), not numbering.holds(cell, dropped)
+  claim numbering.has_cell(mix_of(numbering, cell, kept, dropped, count))
+    and numbering.find_cell(mix_of(numbering, cell, kept, dropped, count)) is some(found)
+    and found == mix_cell(numbering, cell, kept, dropped, count)
 
-  group = layout.group_at(cell)
+  group = numbering.group_at(cell)
   count_among_others(group, kept, kept)
-  prove layout.has_cell(mix_of(layout, cell, kept, dropped, count))
+  prove numbering.has_cell(mix_of(numbering, cell, kept, dropped, count))
 }
 
 // The order of a mix's members doesn't matter.
 proof fn mix_has_one_cell(
-  layout: Numbering,
+  numbering: Numbering,
   cell: Int,
   kept: Int,
   dropped: Int,
   mix: [Int],
   count: Int,
 ) {
-  require 0 <= cell < layout.cell_count, 0 <= dropped < layout.item_count, count >= 0
-  require layout.holds(cell, kept), not layout.holds(cell, dropped)
-  require has_moved_over(mix, layout.group_at(cell), kept, dropped, count)
-  claim layout.find_cell(mix) is some(found)
-    and found == mix_cell(layout, cell, kept, dropped, count)
+  require 0 <= cell < numbering.cell_count, 0 <= dropped < numbering.item_count, count >= 0
+  require numbering.holds(cell, kept), not numbering.holds(cell, dropped)
+  require has_moved_over(mix, numbering.group_at(cell), kept, dropped, count)
+  claim numbering.find_cell(mix) is some(found)
+    and found == mix_cell(numbering, cell, kept, dropped, count)
 
-  group = layout.group_at(cell)
-  plain = mix_of(layout, cell, kept, dropped, count)
-  found = mix_cell(layout, cell, kept, dropped, count)
-  mixes_have_cells(layout, cell, kept, dropped, count)
-  cell_has_its_members(layout, plain, found)
+  group = numbering.group_at(cell)
+  plain = mix_of(numbering, cell, kept, dropped, count)
+  found = mix_cell(numbering, cell, kept, dropped, count)
+  mixes_have_cells(numbering, cell, kept, dropped, count)
+  cell_has_its_members(numbering, plain, found)
   unfold has_moved_over(mix, group, kept, dropped, count)
   count_among_others(group, kept, kept)
   prove every member in mix + plain { mix.count_of(member) == plain.count_of(member) } by {
@@ -138,7 +144,7 @@ proof fn mix_has_one_cell(
   }
 
   prove is_permutation(mix, plain)
-  ordering_reaches_cell(layout, mix, found)
+  ordering_reaches_cell(numbering, mix, found)
 }
 
 // `written` has the rule's values, and still has the dropped item.
@@ -151,15 +157,15 @@ proof fn removal_finishes_merge<T: Owned + Copy, E>(
   gap: Gap,
   rule: fn([Int], [T]) -> T fails E,
 ) {
-  spec layout = before.numbering
+  spec numbering = before.numbering
   spec items = items_left(before.item_count(), dropped, gap)
 
-  require written.numbering == layout,
-    0 <= dropped < layout.item_count,
+  require written.numbering == numbering,
+    0 <= dropped < numbering.item_count,
     after.is_subset_of(written, items)
   require every cell, value in written.cells {
-    if layout.holds(cell, kept) {
-      layout.holds(cell, dropped) or before.is_merged_value(value, cell, kept, dropped, rule)
+    if numbering.holds(cell, kept) {
+      numbering.holds(cell, dropped) or before.is_merged_value(value, cell, kept, dropped, rule)
     } else {
       identical(value, before.cells[cell])
     }
@@ -168,13 +174,15 @@ proof fn removal_finishes_merge<T: Owned + Copy, E>(
   claim after.is_merge_of(before, kept, dropped, gap, rule)
 
   prove every cell, value in after.cells {
-    layout.find_cell(after.numbering.group_at(cell).map(member => items[member])) is some(was)
+    numbering.find_cell(after.numbering.group_at(cell).map(member => items[member])) is some(was)
       and identical(value, written.cells[was])
-      and not layout.holds(was, dropped)
+      and not numbering.holds(was, dropped)
   } by {
     originals = after.numbering.group_at(cell).map(member => items[member])
     prove identical(some(value), written.get(originals))
     prove not originals.has(dropped)
-    if layout.find_cell(originals) is some(was) { cell_has_its_members(layout, originals, was) }
+    if numbering.find_cell(originals) is some(was) {
+      cell_has_its_members(numbering, originals, was)
+    }
   }
 }

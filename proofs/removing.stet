@@ -25,7 +25,7 @@ spec fn is_moved_down<T: Owned>(
 spec fn is_closed_up<T: Owned>(
   cells: [T],
   before: [T],
-  layout: Numbering,
+  numbering: Numbering,
   item: Int,
   end: Int,
 ) -> Bool {
@@ -33,39 +33,43 @@ spec fn is_closed_up<T: Owned>(
     if was >= end {
       identical(cells[was], before[was])
     } else {
-      layout.holds(was, item) or identical(cells[was - layout.count_with(item, was)], before[was])
+      numbering.holds(was, item)
+        or identical(cells[was - numbering.count_with(item, was)], before[was])
     }
   }
 }
 
 // If two places have as many of an item's cells below them, it has none between them. The other
 // cells that are below the first close up to below the gap.
-proof fn no_cell_is_between(layout: Numbering, item: Int, start: Int, end: Int) {
-  require 0 <= start, 0 <= end, layout.count_with(item, start) == layout.count_with(item, end)
-  require start == 0 or layout.holds(start - 1, item)
+proof fn no_cell_is_between(numbering: Numbering, item: Int, start: Int, end: Int) {
+  require 0 <= start, 0 <= end, numbering.count_with(item, start) == numbering.count_with(item, end)
+  require start == 0 or numbering.holds(start - 1, item)
   claim start <= end
   claim every cell in start..end {
-    not layout.holds(cell, item) and layout.count_with(item, cell) == layout.count_with(item, start)
+    not numbering.holds(cell, item)
+      and numbering.count_with(item, cell) == numbering.count_with(item, start)
   }
 
   claim every cell in 0..start {
-    layout.holds(cell, item)
-      or cell - layout.count_with(item, cell) < start - layout.count_with(item, start)
+    numbering.holds(cell, item)
+      or cell - numbering.count_with(item, cell) < start - numbering.count_with(item, start)
   }
 
   prove start <= end by {
-    if end < start { item_cells_have_own_places(layout, item, start - 1) }
+    if end < start { item_cells_have_own_places(numbering, item, start - 1) }
   }
 }
 
 proof fn closing_up_keeps_values<T: Owned>(after: Table<T>, before: Table<T>, item: Int) {
-  spec layout = before.numbering
+  spec numbering = before.numbering
 
   require after.shape() == before.shape(), after.item_count() == before.item_count() - 1
   require 0 <= item < before.item_count()
   require every was, value in before.cells {
-    at = was - layout.count_with(item, was)
-    if not layout.holds(was, item) and at < after.cells.size { identical(after.cells[at], value) }
+    at = was - numbering.count_with(item, was)
+    if not numbering.holds(was, item) and at < after.cells.size {
+      identical(after.cells[at], value)
+    }
   }
 
   claim after.is_subset_of(before, items_left(before.item_count(), item, :shift_down))
@@ -76,7 +80,7 @@ proof fn closing_up_keeps_values<T: Owned>(after: Table<T>, before: Table<T>, it
   } by {
     group = after.numbering.group_at(cell)
     prove group.map(member => items[member]) == skipping(group, item)
-    other_cells_close_up(layout, after.numbering, item, cell)
+    other_cells_close_up(numbering, after.numbering, item, cell)
   }
 }
 

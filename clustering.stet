@@ -209,9 +209,7 @@ fn link_to_others<T: Owned + Copy + Ordered, E>(
     is_linked_below(triangle, old triangle, link, sizes, sizes.size, rule)
   }
 
-  claim if fails ClusterProblem(problem) {
-    problem == :nan_at_step(step_number) and any value: T { value != value }
-  }
+  claim if fails ClusterProblem(problem) { problem == :nan_at_step(step_number) and has_nan<T>() }
 
   spec before = triangle
   (a, b) = (sizes[link.first], sizes[link.second])
@@ -305,7 +303,7 @@ pub spec fn Table.has_problem<T: Owned + Ordered>(
       and @get([first, second]) is some(distance)
       and distance == distance
       and is_outside(limits, distance)
-    :nan_at_step(_) => @is_fit(limits) and any value: T { value != value }
+    :nan_at_step(_) => @is_fit(limits) and has_nan<T>()
   }
 }
 

@@ -1,5 +1,7 @@
 // The record of a clustering, and the groups and the order that follow from it.
 
+import ./nan { is_nan }
+
 // The joining of two clusters, of which `first` has the lower leader. `size` counts both's items.
 pub data Step<T: Owned> { first: Int, second: Int, distance: T, size: Int }
 
@@ -154,6 +156,3 @@ pub spec fn History.count_up_to<T: Owned + Ordered>(self, limit: T) -> Int {
 
   @steps.find_where(step => limit < step.distance) else @steps.size
 }
-
-// Only NaN differs from itself, so this also works for types that have none.
-internal fn is_nan<T: Equal>(distance: T) -> Bool { distance != distance }

@@ -144,7 +144,8 @@ pub spec fn Table.is_merge_of<T: Owned + Copy, E>(
   }
 }
 
-// Whether this is what the rule returns for a cell that holds `kept`.
+// Whether this is what the rule returns for a cell that holds `kept`. The rule is ordinary code, so
+// here and below its values have to fit in a List, as they do in any merge that runs.
 pub spec fn Table.is_merged_value<T: Owned + Copy, E>(
   self,
   value: T,
@@ -155,7 +156,7 @@ pub spec fn Table.is_merged_value<T: Owned + Copy, E>(
 ) -> Bool {
   values = @values_to_merge(cell, kept, dropped)
   0 <= cell < @cells.size
-    and values.size <= 1 << 48
+    and values.size <= max_list_size
     and rule(others_in(@numbering, cell, kept), values) returns merged
     and identical(value, merged)
 }
@@ -172,7 +173,7 @@ pub spec fn Table.can_merge_cell<T: Owned + Copy, E>(
   if 0 <= cell < @cells.size
       and @numbering.holds(cell, kept)
       and not @numbering.holds(cell, dropped) {
-    values.size <= 1 << 48 and rule(others_in(@numbering, cell, kept), values) succeeds
+    values.size <= max_list_size and rule(others_in(@numbering, cell, kept), values) succeeds
   } else {
     true
   }

@@ -2,14 +2,18 @@
 
 part proofs/item_cells
 
-import ./counting { Spacing, count_groups, counts_are_binomials, group_count }
+import ./counting { Spacing, count_groups, counts_are_binomials, group_count, max_count }
 import ./ranking {
   advance, exact_group, exact_rank, groups_below, insert_member, is_group, rank, rank_is_in_range,
   rank_of_pair, rank_of_triple, ranks_differ, unrank, with_member, counts_grow,
 }
 
+// The most values that a List or a slice can hold. The lists in a spec function have no limit, so
+// it has to check this one before it passes them to ordinary code, such as a caller's rule.
+internal const max_list_size = 1 << 48
+
 // A group's members have to fit in a List.
-pub type GroupSize = Int where 1 <= it <= 1 << 48
+pub type GroupSize = Int where 1 <= it <= max_list_size
 
 // Says which groups have a cell. With repeats, a group can hold an item more than once.
 pub data Shape { group_size: GroupSize, has_repeats: Bool }
@@ -44,7 +48,7 @@ pub type Numbering {
 Numbering is Equal
 
 pub fn Numbering.new(shape: Shape, item_count: Size) -> Numbering fails Problem {
-  claim fails == (group_count(item_count, shape.group_size, shape.spacing()) > 1 << 56)
+  claim fails == (group_count(item_count, shape.group_size, shape.spacing()) > max_count)
   claim if succeeds {
     result.shape == shape and result.item_count == item_count
   } else {

@@ -13,11 +13,12 @@ part proofs/clustering
 part proofs/rising
 
 import ./counting { group_count, small_counts }
-import ./history { is_nan }
+import ./history
 import ./linkages
+import ./nan { has_nan, is_nan }
 import ./numbering {
   are_distinct, cell_has_its_members, item_cells_have_own_places, ordering_reaches_cell,
-  other_cells_close_up, skipping, cell_has_one_group,
+  other_cells_close_up, skipping, cell_has_one_group, max_list_size,
 }
 import ./ranking { cells_limit_items, counts_grow, groups_below, ranks_differ }
 import ./tiles { Tiles }

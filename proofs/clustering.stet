@@ -23,7 +23,7 @@ spec fn Table.starts_as<T: Owned + Ordered>(self, triangle: Triangle<T>) -> Bool
 
 // Whether a refusal blames the linkage for a NaN, and T has one.
 spec fn is_nan_at_step<T: Owned + Ordered>(problem: ClusterProblem) -> Bool {
-  problem is :nan_at_step(_) and any value: T { value != value }
+  problem is :nan_at_step(_) and has_nan<T>()
 }
 
 proof fn row_is_a_run_of_cells<T: Owned>(table: Table<T>, second: Int) {

@@ -5,7 +5,9 @@ pub module
 part clustering
 part entries
 part merging
+part removing
 part square
+part swapping
 part proofs/swapping
 part proofs/removing
 part proofs/merging
@@ -297,132 +299,6 @@ pub fn Table.reorder<T: Owned + Copy>(edit self, order: [Int]) fails Problem {
   }
 
   self = @subset(order)
-}
-
-// Gives each of two items the other's number. It only touches the cells that hold them.
-pub fn Table.swap_items(edit self, a: Int, b: Int) fails Problem {
-  claim succeeds == (0 <= a < @item_count() and 0 <= b < @item_count())
-  claim if fails Problem(problem) {
-    @numbering.is_problem_with(problem, [a, b], 2, may_repeat: true)
-  }
-
-  claim if succeeds { @numbering == old @numbering } else { identical(self, old self) }
-  claim if succeeds {
-    @is_subset_of(old self, range_list(0, @item_count()).swapped(a, b))
-  }
-
-  @numbering.check_items([a, b], 2, may_repeat: true)
-  spec numbering = @numbering
-  spec before = @cells
-  proof visits_swap_every_pair(numbering, a, b)
-  var mirror = List<Int>()
-  @numbering.each_with(a, (done, cell, members) => {
-    invariant every at, value in @cells {
-      identical(some(value), before.get(swapped_from(numbering, at, a, b, done)))
-    }
-
-    proof visit_swaps_one_pair(numbering, cell, a, b, done)
-
-    // The lemmas count members by `count_of`.
-    prove members.count(member => member == a) == members.count_of(a)
-      and members.count(member => member == b) == members.count_of(b)
-
-    // Of a group and its mirror image, only one passes this test, so they aren't swapped back.
-    if members.count(member => member == a) > members.count(member => member == b) {
-      mirror.clear()
-      for at, member in members {
-        invariant mirror == members[..at].map(each => mirrored(each, a, b))
-
-        mirror.push(if member == a { b } else if member == b { a } else { member })
-      }
-
-      proof mirror_has_a_cell(numbering, cell, a, b)
-      @cells.swap(cell, @numbering.find_cell(mirror) else panic("a mirror image has a cell"))
-    }
-  })
-
-  proof mirrors_make_a_swap(self, old self, a, b)
-}
-
-// How to fill the gap that an item leaves in the numbers.
-// - `shift_down` keeps the items in order, as a List's `remove` does. It moves all the later cells.
-// - `move_last` gives the last item its number, as `swap_remove` does. It moves one item's cells.
-pub type Gap = shift_down | move_last
-
-// The old number of each item that's left after a removal.
-pub spec fn items_left(item_count: Int, removed: Int, gap: Gap) -> [Int] {
-  range_list(0, item_count - 1).map(item => match gap {
-    :shift_down => if item < removed { item } else { item + 1 }
-    :move_last => if item == removed { item_count - 1 } else { item }
-  })
-}
-
-// Removes an item and every cell that holds it.
-pub fn Table.remove_item(edit self, item: Int, gap: Gap = :shift_down) fails Problem {
-  claim succeeds == (0 <= item < (old self).item_count())
-  claim if fails Problem(problem) { problem == :no_such_item(item) }
-  claim if succeeds {
-    @shape() == (old self).shape() and @item_count() == (old self).item_count() - 1
-  } else {
-    identical(self, old self)
-  }
-
-  claim if succeeds {
-    @is_subset_of(old self, items_left((old self).item_count(), item, gap))
-  }
-
-  removed = @numbering.check_item(item)
-  last = @item_count() - 1
-  shrunk = Numbering.new(@shape(), last)
-  match gap {
-    :shift_down => move_to_end(edit @cells, @numbering, removed)
-    :move_last => @swap_items(removed, last)
-  }
-
-  spec moved = self
-  @cells.truncate(shrunk.cell_count)
-  @numbering = shrunk
-  proof if gap is :shift_down {
-    closing_up_keeps_values(self, old self, item)
-  } else {
-    dropping_last_keeps_values(self, moved, old self, item)
-  }
-}
-
-// Moves the cells that hold an item to the end. The others keep their order, which is the one that
-// they have once the later items are renumbered.
-fn move_to_end<T: Owned>(edit cells: [T], numbering: Numbering, item: Size) {
-  proved require cells.size == numbering.cell_count and item < numbering.item_count
-  claim is_closed_up(cells, old cells, numbering, item, cells.size)
-
-  spec before = cells
-  var passed = 0, next = 0
-  numbering.each_with(item, (done, cell, _) => {
-    invariant passed == done
-      and done == numbering.count_with(item, next)
-      and 0 <= next <= cells.size
-    invariant is_closed_up(cells, before, numbering, item, next)
-
-    // `next` is just past the last of the item's cells that was visited.
-    invariant next == 0 or numbering.holds(next - 1, item)
-
-    proof no_cell_is_between(numbering, item, next, cell)
-    move_down(edit cells, next, cell, done)
-    passed = done + 1
-    next = cell + 1
-  })
-
-  proof no_cell_is_between(numbering, item, next, cells.size)
-  move_down(edit cells, next, cells.size, passed)
-}
-
-fn move_down<T: Owned>(edit cells: [T], start: Int, end: Int, distance: Int) {
-  require 0 <= distance <= start and end <= cells.size
-  proved require start <= end
-  claim is_moved_down(cells, old cells, start, end, distance)
-
-  if distance == 0 { return }
-  for cell in start..end { cells.swap(cell - distance, cell) }
 }
 
 // Whether each cell has the value that the whole table has for the items that it stands for.

@@ -122,117 +122,6 @@ fn is_outside<T: Owned + Ordered>(limits: Limits<T>, distance: T) -> Bool {
   limits is some((least, most)) and (distance < least or distance > most)
 }
 
-// Joins the closest two clusters until one is left. `table` has the distances that the triangle
-// starts with, which only the proof needs.
-fn join_all<T: Owned + Copy + Ordered, E>(
-  take start: Triangle<T>,
-  rule: fn(T, T, T, Int, Int, Int) -> T fails E,
-  table: ProofOnly<Table<T>>,
-) -> History<T> fails ClusterProblem | E {
-  proved require table.starts_as(start)
-  claim if succeeds {
-    result.item_count == table.item_count() and result.steps.size == max(table.item_count() - 1, 0)
-  }
-
-  claim if succeeds { table.are_steps_by_hand(result.steps, rule) }
-  claim if fails ClusterProblem(problem) { is_nan_at_step<T>(problem) }
-
-  var triangle = start
-  count = triangle.rows.size
-
-  // Each leader's cluster has its number and size in these.
-  var numbers = List.filled_by(count, item => item), sizes = List.filled(count, 1)
-  var steps = List<Step<T>>(), tiles = Tiles.new(triangle)
-  while tiles.closest(proof_only(triangle)) is some(link) {
-    invariant triangle.is_valid() and triangle.rows.size == count and tiles.are_up_to_date(triangle)
-    invariant steps.size + triangle.is_leader.count(is_leader => is_leader) == count
-    invariant sizes.sum() == count and every size in sizes { size >= 0 }
-    invariant history.are_parts_earlier(count, steps)
-    invariant count == 0 or triangle.is_leader[0]
-    invariant tracks_clusters(count, steps, triangle.is_leader, numbers, sizes)
-    invariant table.tracks_distances(steps, triangle, numbers, rule)
-    invariant table.are_steps_by_hand(steps, rule)
-    decreases count - steps.size
-
-    (first, second) = (link.first, link.second)
-    spec before = triangle
-    triangle.is_leader[second] = false
-    tiles.update(triangle, second, proof_only(before))
-
-    spec without_second = triangle
-    link_to_others(edit triangle, link, sizes, steps.size, rule)
-    tiles.update(triangle, first, proof_only(without_second))
-
-    size = sizes[first] + sizes[second]
-    step = Step {
-      first: numbers[first],
-      second: numbers[second],
-      distance: copy link.distance,
-      size,
-    }
-
-    proof {
-      closest_link_is_next_step(table, steps, step, before, numbers, sizes, link, rule)
-      step_renames_clusters(count, steps, step, before.is_leader, numbers, sizes, first, second)
-      step_links_clusters(
-        table, steps, step, before, without_second, triangle, numbers, sizes, link, rule,
-      )
-    }
-
-    numbers[first] = count + steps.size
-    sizes[first] = size
-    sizes[second] = 0
-    steps.push(step)
-  }
-
-  proof one_leader_is_left(triangle)
-  History.new(count, steps)
-}
-
-// Gives a link's first leader the distances of the two clusters together.
-fn link_to_others<T: Owned + Copy + Ordered, E>(
-  edit triangle: Triangle<T>,
-  link: Link<T>,
-  sizes: [Int],
-  step_number: Int,
-  rule: fn(T, T, T, Int, Int, Int) -> T fails E,
-) fails ClusterProblem | E {
-  proved require triangle.is_valid() and sizes.size == triangle.rows.size
-  proved require link.first < link.second < sizes.size and not triangle.is_leader[link.second]
-  claim if succeeds {
-    triangle.is_valid()
-      and triangle.is_leader == old triangle.is_leader
-      and triangle.differs_only_at(old triangle, link.first)
-  }
-
-  claim if succeeds {
-    is_linked_below(triangle, old triangle, link, sizes, sizes.size, rule)
-  }
-
-  claim if fails ClusterProblem(problem) { problem == :nan_at_step(step_number) and has_nan<T>() }
-
-  spec before = triangle
-  (a, b) = (sizes[link.first], sizes[link.second])
-  for other in 0..sizes.size {
-    // The leaders before `other` have the rule's answers, and no other cell has changed.
-    invariant is_linked_below(triangle, before, link, sizes, other, rule)
-    invariant every high in 0..sizes.size {
-      every low in 0..high {
-        if not (low == link.first and high < other and before.is_leader[high])
-            and not (high == link.first and low < other and before.is_leader[low]) {
-          identical(triangle.rows[high][low], before.rows[high][low])
-        }
-      }
-    }
-
-    if other == link.first or not triangle.is_leader[other] { continue }
-    (x, y) = (triangle.distance(link.first, other), triangle.distance(link.second, other))
-    linked = rule(x, y, link.distance, a, b, sizes[other])
-    if is_nan(linked) { fail ClusterProblem.nan_at_step(step_number) }
-    triangle.set_distance(link.first, other, linked)
-  }
-}
-
 // Copies the distances, without any diagonal, or fails if they can't be clustered.
 fn Table.to_triangle<T: Owned + Copy + Ordered>(self, limits: Limits<T>) -> Triangle<T>
     fails ClusterProblem {
@@ -310,100 +199,4 @@ pub spec fn Table.has_problem<T: Owned + Ordered>(
 // Whether each step's distance is at least that of the step before it.
 pub spec fn never_go_down<T: Owned + Ordered>(steps: [Step<T>]) -> Bool {
   every k in 1..steps.size { steps[k - 1].distance <= steps[k].distance }
-}
-
-// The rest of this file says what it is to cluster by hand. It goes by the clusters' own numbers,
-// and works everything out from the table and the steps so far.
-
-// Whether each step joins the closest two clusters that the steps before it left.
-pub spec fn Table.are_steps_by_hand<T: Owned + Copy + Ordered, E>(
-  self,
-  steps: [Step<T>],
-  rule: fn(T, T, T, Int, Int, Int) -> T fails E,
-) -> Bool {
-  last = steps.last() else return true
-  earlier = steps[..steps.size - 1]
-  @are_steps_by_hand(earlier, rule) and @is_next_step(earlier, last, rule)
-}
-
-pub spec fn Table.is_next_step<T: Owned + Copy + Ordered, E>(
-  self,
-  steps: [Step<T>],
-  step: Step<T>,
-  rule: fn(T, T, T, Int, Int, Int) -> T fails E,
-) -> Bool {
-  count = @item_count()
-  (first, second) = (leader_of(count, steps, step.first), leader_of(count, steps, step.second))
-  is_left(count, steps, step.first)
-    and is_left(count, steps, step.second)
-    and first < second
-    and step.size == size_of(count, steps, step.first) + size_of(count, steps, step.second)
-    and identical(@distance_after(steps, step.first, step.second, rule), some(step.distance))
-    and every q in 0..count + steps.size {
-      every p in 0..count + steps.size {
-        (low, high) = (leader_of(count, steps, p), leader_of(count, steps, q))
-        if is_left(count, steps, p) and is_left(count, steps, q) and low < high {
-          @distance_after(steps, p, q, rule) is some(distance)
-            and (step.distance < distance
-              or (step.distance == distance
-                and (second < high or (second == high and first <= low))))
-        }
-      }
-    }
-}
-
-// Whether a cluster has been made, and hasn't become a part of another.
-pub spec fn is_left<T: Owned>(item_count: Int, steps: [Step<T>], cluster: Int) -> Bool {
-  claim if result and item_count >= 0 { 0 <= cluster < item_count + steps.size }
-
-  last = steps.last() else return 0 <= cluster < item_count
-  cluster == item_count + steps.size - 1
-    or (cluster != last.first
-      and cluster != last.second
-      and is_left(item_count, steps[..steps.size - 1], cluster))
-}
-
-pub spec fn leader_of<T: Owned>(item_count: Int, steps: [Step<T>], cluster: Int) -> Int {
-  last = steps.last() else return cluster
-  earlier = steps[..steps.size - 1]
-  if cluster != item_count + earlier.size { return leader_of(item_count, earlier, cluster) }
-  min(leader_of(item_count, earlier, last.first), leader_of(item_count, earlier, last.second))
-}
-
-pub spec fn size_of<T: Owned>(item_count: Int, steps: [Step<T>], cluster: Int) -> Int {
-  claim Int.min_value() <= result <= Int.max_value()
-
-  last = steps.last() else return 1
-  earlier = steps[..steps.size - 1]
-  if cluster == item_count + earlier.size {
-    last.size
-  } else {
-    size_of(item_count, earlier, cluster)
-  }
-}
-
-// The distance between two clusters, or none if the rule fails to give it.
-pub spec fn Table.distance_after<T: Owned + Copy, E>(
-  self,
-  steps: [Step<T>],
-  p: Int,
-  q: Int,
-  rule: fn(T, T, T, Int, Int, Int) -> T fails E,
-) -> T? {
-  count = @item_count()
-  last = steps.last()
-    else return if 0 <= p < count and 0 <= q < count { @get([p, q]) } else { none }
-  earlier = steps[..steps.size - 1]
-  newest = count + earlier.size
-  if p != newest and q != newest { return @distance_after(earlier, p, q, rule) }
-
-  other = if p == newest { q } else { p }
-  x = try @distance_after(earlier, last.first, other, rule)
-  y = try @distance_after(earlier, last.second, other, rule)
-  (a, b) = (size_of(count, earlier, last.first), size_of(count, earlier, last.second))
-  if rule(x, y, last.distance, a, b, size_of(count, earlier, other)) returns linked {
-    some(linked)
-  } else {
-    none
-  }
 }

@@ -2,29 +2,32 @@
 
 pub module
 
-part clustering
 part entries
 part merging
 part removing
 part square
 part swapping
-part proofs/swapping
-part proofs/removing
 part proofs/merging
-part proofs/clustering
-part proofs/rising
+part proofs/removing
+part proofs/swapping
 
+part clustering
+part clustering/by_hand
+part clustering/joining
+part clustering/proofs/joining
+part clustering/proofs/ward
+
+import ./clustering/linkages
+import ./clustering/tiles { Tiles }
+import ./clustering/triangle { Link, Triangle }
 import ./counting { group_count, small_counts }
 import ./history
-import ./linkages
 import ./nan { has_nan, is_nan }
 import ./numbering {
   are_distinct, cell_has_its_members, item_cells_have_own_places, ordering_reaches_cell,
   other_cells_close_up, skipping, cell_has_one_group, max_list_size,
 }
 import ./ranking { cells_limit_items, counts_grow, groups_below, ranks_differ }
-import ./tiles { Tiles }
-import ./triangle { Link, Triangle }
 
 pub type GroupSize = numbering.GroupSize
 pub type Shape = numbering.Shape

@@ -1,4 +1,5 @@
 // Clusters the items of a table of distances, by joining the closest two until one is left.
+// Ward's, which has more to do than the linkages here, is in clustering/ward.stet.
 
 part of pairtable
 
@@ -37,58 +38,7 @@ pub fn Table.cluster_farthest<T: Owned + Copy + Ordered>(self) -> History<T> fai
 
 // Clusters the items, where two clusters are as far apart as their items are on average.
 pub fn Table.cluster_mean<T: Float + Ordered>(self) -> History<T> fails ClusterProblem {
-  @cluster_by((x, y, _, a, b, _) => T(linkages.mean(F64(x), F64(y), F64(a), F64(b))))
-}
-
-// Clusters the items by Ward's linkage, which refuses negative and infinite distances. It joins the
-// clusters that it would if floats had no upper limit, and a step that's past that is at infinity.
-pub fn Table.cluster_ward<T: Float + Ordered>(self) -> History<T> fails ClusterProblem {
-  claim if succeeds { @is_fit(ward_limits()) }
-  claim if fails ClusterProblem(problem) { @has_problem(problem, ward_limits()) }
-  claim if succeeds { never_go_down(result.steps) }
-
-  joined = join_by_ward(@to_triangle(ward_limits()), proof_only(self))
-
-  // Ward's passes an infinite distance on to each cluster that's made from it, so the last step
-  // shows whether any overflowed.
-  if joined.steps.last() is some(last) and last.distance > T.max_value() {
-    return @cluster_ward_with_headroom()
-  }
-
-  joined
-}
-
-// Of n items, no two clusters are more than the square root of n / 2 times as far apart as the
-// farthest two items. That's under 2^14 for any table, and the rest allows for rounding.
-const ward_headroom = 2.0.powi(16)
-
-// Distances that overflow all tie, so this clusters smaller ones, and multiplies the steps back.
-// A power of two changes no rounding, except near the smallest float.
-fn Table.cluster_ward_with_headroom<T: Float + Ordered>(self) -> History<T> fails ClusterProblem {
-  claim if fails ClusterProblem(problem) { @has_problem(problem, ward_limits()) }
-  claim if succeeds { never_go_down(result.steps) }
-
-  headroom = T(ward_headroom)
-  var triangle = @to_triangle(ward_limits())
-  spec before = triangle
-  triangle.divide(headroom)
-  proof copy_is_divided_too(self, before, triangle)
-  joined = join_by_ward(triangle, proof_only(@divided(headroom)))
-  steps = joined.steps.map(step => Step { ..step, distance: step.distance * headroom })
-  History.new(joined.item_count, steps)
-}
-
-fn join_by_ward<T: Float + Ordered>(
-  take triangle: Triangle<T>,
-  table: ProofOnly<Table<T>>,
-) -> History<T> fails ClusterProblem {
-  proved require table.starts_as(triangle)
-  claim if succeeds { never_go_down(result.steps) }
-  claim if fails ClusterProblem(problem) { is_nan_at_step<T>(problem) }
-
-  joined = join_all(triangle, (x, y, d, a, b, c) => linkages.ward(x, y, d, a, b, c), table)
-  proof ward_never_goes_down(table, joined.steps)
-  joined
+  @cluster_by((x, y, _, a, b, _) => T(mean.weighted(F64(x), F64(y), F64(a), F64(b))))
 }
 
 // Clusters the items by a linkage of your own. A cluster's leader is its lowest item, and of
@@ -107,44 +57,40 @@ pub fn Table.cluster_by<T: Owned + Copy + Ordered, E>(
   }
 
   claim if succeeds { @are_steps_by_hand(result.steps, rule) }
-  claim if succeeds { @is_fit(none) }
-  claim if fails ClusterProblem(problem) { @has_problem(problem, none) }
+  claim if succeeds { @has_no_nan_before(0, @item_count()) }
+  claim if fails ClusterProblem(problem) { @has_problem(problem) }
 
-  join_all(@to_triangle(none), rule, proof_only(self))
+  join_all(@to_triangle(refuse_nan), rule, proof_only(self))
 }
 
-// The least and the most that a distance may be. Only Ward's has limits.
-type Limits<T: Owned> = (T, T)?
-
-fn ward_limits<T: Float + Ordered>() -> Limits<T> { (T(0), T.max_value()) }
-
-fn is_outside<T: Owned + Ordered>(limits: Limits<T>, distance: T) -> Bool {
-  limits is some((least, most)) and (distance < least or distance > most)
+fn refuse_nan<T: Equal>(pair: Pair, distance: T) fails ClusterProblem {
+  if is_nan(distance) { fail :nan_distance(pair) }
 }
 
-// Copies the distances, without any diagonal, or fails if they can't be clustered.
-fn Table.to_triangle<T: Owned + Copy + Ordered>(self, limits: Limits<T>) -> Triangle<T>
-    fails ClusterProblem {
+// Copies the distances, without any diagonal. It checks each on the way, in cell order, so that the
+// table is only read once.
+fn Table.to_triangle<T: Owned + Copy + Ordered>(
+  self,
+  check: fn(Pair, T) fails ClusterProblem,
+) -> Triangle<T> fails ClusterProblem {
   claim if succeeds { @starts_as(result) }
-  claim succeeds == @is_fit(limits)
-  claim if fails ClusterProblem(problem) { @has_problem(problem, limits) }
+  claim succeeds == @passes_before(0, @item_count(), check)
+  claim if fails ClusterProblem(problem) { @is_first_refusal(problem, check) }
 
   if @shape().group_size != 2 { fail :not_pairs }
 
   spacing = @shape().spacing()
   var rows = List<List<T>>()
   for second in 0..@item_count() {
-    invariant rows.size == second and @is_copied_to(rows) and @is_fit_before(0, second, limits)
+    invariant rows.size == second and @is_copied_to(rows) and @passes_before(0, second, check)
 
     proof row_is_a_run_of_cells(self, second)
     start = groups_below(second, 2, spacing)
     row = @cells[start..start + second]
     for first, distance in row {
-      invariant every done in 0..first { row[done] == row[done] }
-      invariant @is_fit_before(first, second, limits)
+      invariant @passes_before(first, second, check)
 
-      if is_nan(distance) { fail :nan_distance(Pair { first, second }) }
-      if is_outside(limits, distance) { fail :unfit_for_ward(Pair { first, second }) }
+      check(Pair { first, second }, distance)
     }
 
     rows.push(row)
@@ -153,50 +99,26 @@ fn Table.to_triangle<T: Owned + Copy + Ordered>(self, limits: Limits<T>) -> Tria
   Triangle { rows, is_leader: List.filled(@item_count(), true) }
 }
 
-pub spec fn Table.is_fit<T: Owned + Ordered>(self, limits: Limits<T>) -> Bool {
-  @is_fit_before(0, @item_count(), limits)
-}
-
-// Whether the table is of pairs, and no pair whose cell is before this one's is NaN or unfit.
-pub spec fn Table.is_fit_before<T: Owned + Ordered>(
-  self,
-  first: Int,
-  second: Int,
-  limits: Limits<T>,
-) -> Bool {
+// Whether the table is of pairs, and no pair whose cell is before this one's has a NaN.
+pub spec fn Table.has_no_nan_before<T: Owned + Ordered>(self, first: Int, second: Int) -> Bool {
   @shape().group_size == 2 and every high in 0..@item_count() {
     every low in 0..high {
       if high < second or (high == second and low < first) {
-        @get([low, high]) is some(distance)
-          and distance == distance
-          and not is_outside(limits, distance)
+        @get([low, high]) is some(distance) and distance == distance
       }
     }
   }
 }
 
 // Whether a refusal is true of the table. Of `nan_at_step`, it only says that T has a NaN.
-pub spec fn Table.has_problem<T: Owned + Ordered>(
-  self,
-  problem: ClusterProblem,
-  limits: Limits<T>,
-) -> Bool {
+pub spec fn Table.has_problem<T: Owned + Ordered>(self, problem: ClusterProblem) -> Bool {
   match problem {
     :not_pairs => @shape().group_size != 2
     :nan_distance(Pair { first, second }) => first < second
-      and @is_fit_before(first, second, limits)
+      and @has_no_nan_before(first, second)
       and @get([first, second]) is some(distance)
       and distance != distance
-    :unfit_for_ward(Pair { first, second }) => first < second
-      and @is_fit_before(first, second, limits)
-      and @get([first, second]) is some(distance)
-      and distance == distance
-      and is_outside(limits, distance)
-    :nan_at_step(_) => @is_fit(limits) and has_nan<T>()
+    :unfit_for_ward(_) => false
+    :nan_at_step(_) => @has_no_nan_before(0, @item_count()) and has_nan<T>()
   }
-}
-
-// Whether each step's distance is at least that of the step before it.
-pub spec fn never_go_down<T: Owned + Ordered>(steps: [Step<T>]) -> Bool {
-  every k in 1..steps.size { steps[k - 1].distance <= steps[k].distance }
 }

@@ -14,10 +14,11 @@ part proofs/swapping
 part clustering
 part clustering/by_hand
 part clustering/joining
+part clustering/ward
 part clustering/proofs/joining
 part clustering/proofs/ward
 
-import ./clustering/linkages
+import ./clustering/mean
 import ./clustering/tiles { Tiles }
 import ./clustering/triangle { Link, Triangle }
 import ./counting { group_count, small_counts }

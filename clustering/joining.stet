@@ -9,7 +9,7 @@ fn join_all<T: Owned + Copy + Ordered, E>(
   rule: fn(T, T, T, Int, Int, Int) -> T fails E,
   table: ProofOnly<Table<T>>,
 ) -> History<T> fails ClusterProblem | E {
-  proved require table.starts_as(start)
+  proved require table.starts_as(start) and start.is_valid()
   claim if succeeds {
     result.item_count == table.item_count() and result.steps.size == max(table.item_count() - 1, 0)
   }

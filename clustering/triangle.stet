@@ -82,17 +82,3 @@ pub inline fn Triangle.distance<T: Owned + Copy>(self, a: Size, b: Size) -> T {
 pub inline fn Triangle.set_distance(edit self, a: Size, b: Size, take distance: T) {
   @rows[max(a, b)][min(a, b)] = distance
 }
-
-pub fn Triangle.divide<T: Float>(edit self, divisor: T) {
-  claim @is_division_of(old self, divisor)
-
-  for edit row in @rows { row = row.map(distance => distance / divisor) }
-}
-
-pub spec fn Triangle.is_division_of<T: Float>(self, before: Triangle<T>, divisor: T) -> Bool {
-  @is_leader == before.is_leader
-    and @rows.size == before.rows.size
-    and every second, row in before.rows {
-      identical(@rows[second], row.map(distance => distance / divisor))
-    }
-}

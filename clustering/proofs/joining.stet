@@ -2,12 +2,11 @@
 
 part of pairtable
 
-// Whether these are the first few rows of the table's lower triangle, and none has a NaN.
+// Whether these are the first few rows of the table's lower triangle.
 spec fn Table.is_copied_to<T: Owned + Ordered>(self, rows: [List<T>]) -> Bool {
   (every second in 0..rows.size { rows[second].size == second }) and every second in 0..rows.size {
     every first in 0..second {
-      rows[second][first] == rows[second][first]
-        and identical(@get([first, second]), some(rows[second][first]))
+      identical(@get([first, second]), some(rows[second][first]))
         and identical(@get([second, first]), some(rows[second][first]))
     }
   }
@@ -15,10 +14,44 @@ spec fn Table.is_copied_to<T: Owned + Ordered>(self, rows: [List<T>]) -> Bool {
 
 // Whether the triangle has all the table's distances, and each item is a cluster of its own.
 spec fn Table.starts_as<T: Owned + Ordered>(self, triangle: Triangle<T>) -> Bool {
-  triangle.is_valid()
-    and @is_copied_to(triangle.rows)
+  @is_copied_to(triangle.rows)
+    and triangle.is_leader.size == @item_count()
     and triangle.rows.size == @item_count()
     and every is_leader in triangle.is_leader { is_leader }
+}
+
+// Whether the table is of pairs, and each pair whose cell is before this one's passes a check.
+spec fn Table.passes_before<T: Owned>(
+  self,
+  first: Int,
+  second: Int,
+  check: fn(Pair, T) fails ClusterProblem,
+) -> Bool {
+  @shape().group_size == 2 and every high in 0..@item_count() {
+    every low in 0..high {
+      if high < second or (high == second and low < first) {
+        @get([low, high]) is some(distance)
+          and check(Pair { first: low, second: high }, distance) succeeds
+      }
+    }
+  }
+}
+
+// Whether the table isn't of pairs, or else this is the check's failure for the first bad pair.
+spec fn Table.is_first_refusal<T: Owned>(
+  self,
+  problem: ClusterProblem,
+  check: fn(Pair, T) fails ClusterProblem,
+) -> Bool {
+  if @shape().group_size != 2 { return problem is :not_pairs }
+  any second in 0..@item_count() {
+    any first in 0..second {
+      @passes_before(first, second, check)
+        and @get([first, second]) is some(distance)
+        and check(Pair { first, second }, distance) fails ClusterProblem(refusal)
+        and refusal == problem
+    }
+  }
 }
 
 // Whether a refusal blames the linkage for a NaN, and T has one.

@@ -4,11 +4,11 @@
 part of pairtable
 
 spec fn Table.are_ward_steps<T: Float + Ordered>(self, steps: [Step<T>]) -> Bool {
-  @are_steps_by_hand(steps, (x, y, d, a, b, c) => linkages.ward(x, y, d, a, b, c))
+  @are_steps_by_hand(steps, (x, y, d, a, b, c) => ward_linkage(x, y, d, a, b, c))
 }
 
 spec fn Table.ward_distance<T: Float + Ordered>(self, steps: [Step<T>], p: Int, q: Int) -> T? {
-  @distance_after(steps, p, q, (x, y, d, a, b, c) => linkages.ward(x, y, d, a, b, c))
+  @distance_after(steps, p, q, (x, y, d, a, b, c) => ward_linkage(x, y, d, a, b, c))
 }
 
 spec fn Table.divided<T: Float>(self, divisor: T) -> Table<T> {
@@ -21,14 +21,18 @@ proof fn copy_is_divided_too<T: Float + Ordered>(
   before: Triangle<T>,
   after: Triangle<T>,
 ) {
-  spec headroom = T(ward_headroom)
+  spec divisor = T(headroom)
 
-  require table.starts_as(before), after.is_division_of(before, headroom)
+  require table.starts_as(before), before.is_valid()
+  require after.is_leader == before.is_leader, after.rows.size == before.rows.size
+  require every second, row in before.rows {
+    identical(after.rows[second], row.map(distance => distance / divisor))
+  }
 
-  claim table.divided(headroom).starts_as(after)
+  claim table.divided(divisor).starts_as(after) and after.is_valid()
 
   prove every distance: T {
-    if distance == distance { distance / headroom == distance / headroom }
+    if distance == distance { distance / divisor == distance / divisor }
   }
 }
 

@@ -96,7 +96,8 @@ fn Table.to_triangle<T: Owned + Copy + Ordered>(
     rows.push(row)
   }
 
-  Triangle { rows, is_leader: List.filled(@item_count(), true) }
+  clusters = List.filled_by(@item_count(), item => Cluster { number: item, size: 1 })
+  Triangle { rows, clusters }
 }
 
 // Whether the table is of pairs, and no pair whose cell is before this one's has a NaN.

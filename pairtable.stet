@@ -20,7 +20,7 @@ part clustering/proofs/ward
 
 import ./clustering/mean
 import ./clustering/tiles { Tiles }
-import ./clustering/triangle { Link, Triangle }
+import ./clustering/triangle { Cluster, Link, Triangle }
 import ./counting { group_count, small_counts }
 import ./history
 import ./nan { has_nan, is_nan }

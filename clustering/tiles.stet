@@ -89,7 +89,7 @@ pub fn Tiles.update<T: Owned + Copy + Ordered>(
   claim @are_up_to_date(triangle)
 
   spec was = @levels
-  is_gone = not triangle.is_leader[item]
+  is_gone = not triangle.is_leader(item)
   var line = item
   for level in 0..@levels.size {
     // The levels below have caught up, and the rest are still right for `before`.
@@ -165,12 +165,14 @@ fn search_cells<T: Owned + Copy + Ordered>(
 
   var best: Link<T>? = none
   for second in row * width..min((row + 1) * width, triangle.rows.size) {
-    if not triangle.is_leader[second] { continue }
-    cells = triangle.rows[second]
+    if not triangle.is_leader(second) { continue }
+
+    // This is the whole row. Giving its size spares the inner loop a bounds check.
+    cells = triangle.rows[second][..second]
     for first in column * width..min((column + 1) * width, second) {
       invariant is_closest_so_far(best, triangle, row, column, second, first)
 
-      if not triangle.is_leader[first] { continue }
+      if not triangle.is_leader(first) { continue }
 
       // The cells are read in order, so the first of several equal ones stays.
       distance = cells[first]

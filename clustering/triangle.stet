@@ -1,4 +1,4 @@
-// The distances between the clusters that are left, part of the way through a clustering.
+// The clusters that are left and the distances between them, part of the way through a clustering.
 
 // Two clusters' leaders, of which `first` is the lower, and how far apart the clusters are.
 pub data Link<T: Owned> { distance: T, first: Size, second: Size }
@@ -11,13 +11,20 @@ pub inline fn Link.comes_before<T: Owned + Ordered>(self, other: Link<T>) -> Boo
     or (@distance == other.distance and (@second, @first) < (other.second, other.first))
 }
 
-// A cluster's distances are kept in its leader's cells, so that no cell ever moves.
-// `rows[second][first]` is the distance between two leaders, and other items' cells are ignored.
-pub data Triangle<T: Owned> { rows: List<List<T>>, is_leader: List<Bool> }
+// A cluster's number in the history, and how many items it has.
+pub data Cluster { number: Int, size: Int }
+
+// A cluster is kept at its leader, which is its lowest item, so that no cell ever moves.
+// `clusters[item]` is the one that an item leads, and is empty if it leads none. An optional would
+// slow the search. `rows[second][first]` is the distance between two leaders, and other items'
+// cells are ignored.
+pub data Triangle<T: Owned> { rows: List<List<T>>, clusters: List<Cluster> }
+
+pub inline fn Triangle.is_leader(self, item: Int) -> Bool { @clusters[item].size > 0 }
 
 // Whether each pair has a cell, and none is NaN, so that any two links can be compared.
 pub spec fn Triangle.is_valid<T: Owned + Ordered>(self) -> Bool {
-  @is_leader.size == @rows.size
+  @clusters.size == @rows.size
     and (every second in 0..@rows.size { @rows[second].size == second })
     and every second in 0..@rows.size {
       every first in 0..second { @rows[second][first] == @rows[second][first] }
@@ -27,10 +34,10 @@ pub spec fn Triangle.is_valid<T: Owned + Ordered>(self) -> Bool {
 // Whether these are two leaders, with the lower one first.
 pub spec fn Triangle.are_leaders(self, first: Int, second: Int) -> Bool {
   0 <= first < second < @rows.size
-    and second < @is_leader.size
+    and second < @clusters.size
     and first < @rows[second].size
-    and @is_leader[first]
-    and @is_leader[second]
+    and @clusters[first].size > 0
+    and @clusters[second].size > 0
 }
 
 pub spec fn Triangle.has_link(self, link: Link<T>) -> Bool {
@@ -76,9 +83,9 @@ pub spec fn Triangle.differs_only_at(self, before: Triangle<T>, item: Int) -> Bo
 }
 
 pub inline fn Triangle.distance<T: Owned + Copy>(self, a: Size, b: Size) -> T {
-  @rows[max(a, b)][min(a, b)]
+  if a < b { @rows[b][a] } else { @rows[a][b] }
 }
 
 pub inline fn Triangle.set_distance(edit self, a: Size, b: Size, take distance: T) {
-  @rows[max(a, b)][min(a, b)] = distance
+  if a < b { @rows[b][a] = distance } else { @rows[a][b] = distance }
 }

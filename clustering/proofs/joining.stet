@@ -15,9 +15,9 @@ spec fn Table.is_copied_to<T: Owned + Ordered>(self, rows: [List<T>]) -> Bool {
 // Whether the triangle has all the table's distances, and each item is a cluster of its own.
 spec fn Table.starts_as<T: Owned + Ordered>(self, triangle: Triangle<T>) -> Bool {
   @is_copied_to(triangle.rows)
-    and triangle.is_leader.size == @item_count()
+    and triangle.clusters.size == @item_count()
     and triangle.rows.size == @item_count()
-    and every is_leader in triangle.is_leader { is_leader }
+    and every item, cluster in triangle.clusters { cluster.number == item and cluster.size == 1 }
 }
 
 // Whether the table is of pairs, and each pair whose cell is before this one's passes a check.
@@ -80,50 +80,37 @@ proof fn row_is_a_run_of_cells<T: Owned>(table: Table<T>, second: Int) {
   }
 }
 
-// Whether the leaders stand for just the clusters that are left, and have their numbers and sizes.
-spec fn tracks_clusters<T: Owned>(
-  count: Int,
-  steps: [Step<T>],
-  is_leader: [Bool],
-  numbers: [Int],
-  sizes: [Int],
-) -> Bool {
-  is_leader.size == count
-    and numbers.size == count
-    and sizes.size == count
-    and (every item in 0..count {
-      if is_leader[item] {
-        is_left(count, steps, numbers[item])
-          and leader_of(count, steps, numbers[item]) == item
-          and size_of(count, steps, numbers[item]) == sizes[item]
-      }
-    })
-    and every cluster in 0..count + steps.size {
-      leader = leader_of(count, steps, cluster)
-      if is_left(count, steps, cluster) {
-        0 <= leader < count and is_leader[leader] and numbers[leader] == cluster
+// Whether these are just the clusters that the steps leave, each at its leader.
+spec fn tracks_clusters<T: Owned>(steps: [Step<T>], clusters: [Cluster]) -> Bool {
+  count = clusters.size
+  (every item, cluster in clusters {
+    if cluster.size > 0 {
+      is_left(count, steps, cluster.number)
+        and leader_of(count, steps, cluster.number) == item
+        and size_of(count, steps, cluster.number) == cluster.size
+    }
+  })
+    and every number in 0..count + steps.size {
+      leader = leader_of(count, steps, number)
+      if is_left(count, steps, number) {
+        0 <= leader < count and clusters[leader].size > 0 and clusters[leader].number == number
       }
     }
 }
 
+// Whether each two leaders' cell has the distance that their clusters have by hand.
 spec fn Table.tracks_distances<T: Owned + Copy, E>(
   self,
   steps: [Step<T>],
   triangle: Triangle<T>,
-  numbers: [Int],
   rule: fn(T, T, T, Int, Int, Int) -> T fails E,
 ) -> Bool {
-  every second in 0..numbers.size {
+  every second in 0..triangle.clusters.size {
     every first in 0..second {
       if triangle.are_leaders(first, second) {
-        identical(
-          @distance_after(steps, numbers[first], numbers[second], rule),
-          some(triangle.rows[second][first]),
-        )
-          and identical(
-            @distance_after(steps, numbers[second], numbers[first], rule),
-            some(triangle.rows[second][first]),
-          )
+        (p, q) = (triangle.clusters[first].number, triangle.clusters[second].number)
+        identical(@distance_after(steps, p, q, rule), some(triangle.rows[second][first]))
+          and identical(@distance_after(steps, q, p, rule), some(triangle.rows[second][first]))
       }
     }
   }
@@ -134,38 +121,56 @@ spec fn is_linked_below<T: Owned + Copy + Ordered, E>(
   after: Triangle<T>,
   before: Triangle<T>,
   link: Link<T>,
-  sizes: [Int],
+  second_size: Int,
   end: Int,
   rule: fn(T, T, T, Int, Int, Int) -> T fails E,
 ) -> Bool {
   (first, second) = (link.first, link.second)
   after.is_valid()
     and before.is_valid()
-    and after.rows.size == sizes.size
-    and before.rows.size == sizes.size
-    and first < second < sizes.size
-    and end <= sizes.size
+    and after.rows.size == before.rows.size
+    and first < second < before.rows.size
+    and end <= before.rows.size
+    and Int.min_value() <= second_size <= Int.max_value()
     and every other in 0..end {
-      if other != first and other != second and before.is_leader[other] {
+      if other != first and other != second and before.clusters[other].size > 0 {
         rule(
           before.rows[max(first, other)][min(first, other)],
           before.rows[max(second, other)][min(second, other)],
           link.distance,
-          sizes[first],
-          sizes[second],
-          sizes[other],
+          before.clusters[first].size,
+          second_size,
+          before.clusters[other].size,
         ) returns linked and identical(after.rows[max(first, other)][min(first, other)], linked)
       }
     }
 }
 
-spec fn is_step_for<T: Owned>(step: Step<T>, link: Link<T>, numbers: [Int], sizes: [Int]) -> Bool {
-  link.first < link.second < numbers.size
-    and sizes.size == numbers.size
-    and step.first == numbers[link.first]
-    and step.second == numbers[link.second]
+spec fn is_step_for<T: Owned>(step: Step<T>, link: Link<T>, clusters: [Cluster]) -> Bool {
+  link.first < link.second < clusters.size
+    and step.first == clusters[link.first].number
+    and step.second == clusters[link.second].number
     and identical(step.distance, link.distance)
-    and step.size == sizes[link.first] + sizes[link.second]
+    and step.size == clusters[link.first].size + clusters[link.second].size
+}
+
+// Whether a link's two clusters have become one with this number, and the others are as they were.
+spec fn have_joined<T: Owned>(
+  after: [Cluster],
+  before: [Cluster],
+  link: Link<T>,
+  number: Int,
+) -> Bool {
+  link.first < link.second < before.size
+    and after.size == before.size
+    and before[link.first].size > 0
+    and before[link.second].size > 0
+    and after[link.first].number == number
+    and after[link.first].size == before[link.first].size + before[link.second].size
+    and after[link.second].size == 0
+    and every item, cluster in after {
+      if item != link.first and item != link.second { cluster == before[item] }
+    }
 }
 
 proof fn closest_link_is_next_step<T: Owned + Copy + Ordered, E>(
@@ -173,40 +178,26 @@ proof fn closest_link_is_next_step<T: Owned + Copy + Ordered, E>(
   steps: [Step<T>],
   step: Step<T>,
   triangle: Triangle<T>,
-  numbers: [Int],
-  sizes: [Int],
   link: Link<T>,
   rule: fn(T, T, T, Int, Int, Int) -> T fails E,
 ) {
-  require triangle.is_valid(),
-    triangle.is_closest(some(link)),
-    is_step_for(step, link, numbers, sizes)
-  require tracks_clusters(table.item_count(), steps, triangle.is_leader, numbers, sizes)
-  require table.tracks_distances(steps, triangle, numbers, rule)
+  require triangle.is_valid(), triangle.rows.size == table.item_count()
+  require triangle.is_closest(some(link)), is_step_for(step, link, triangle.clusters)
+  require tracks_clusters(steps, triangle.clusters), table.tracks_distances(steps, triangle, rule)
   require table.are_steps_by_hand(steps, rule)
   claim table.are_steps_by_hand(steps + [step], rule)
 }
 
 proof fn step_renames_clusters<T: Owned>(
-  count: Int,
   steps: [Step<T>],
   step: Step<T>,
-  is_leader: [Bool],
-  numbers: [Int],
-  sizes: [Int],
-  first: Int,
-  second: Int,
+  before: [Cluster],
+  after: [Cluster],
+  link: Link<T>,
 ) {
-  require tracks_clusters(count, steps, is_leader, numbers, sizes)
-  require 0 <= first < second < count, is_leader[first], is_leader[second]
-  require step.first == numbers[first], step.second == numbers[second]
-  claim tracks_clusters(
-    count,
-    steps + [step],
-    is_leader.with_item_at(second, false),
-    numbers.with_item_at(first, count + steps.size),
-    sizes.with_item_at(first, step.size).with_item_at(second, 0),
-  )
+  require tracks_clusters(steps, before), is_step_for(step, link, before)
+  require have_joined(after, before, link, before.size + steps.size)
+  claim tracks_clusters(steps + [step], after)
 }
 
 proof fn step_links_clusters<T: Owned + Copy + Ordered, E>(
@@ -214,32 +205,29 @@ proof fn step_links_clusters<T: Owned + Copy + Ordered, E>(
   steps: [Step<T>],
   step: Step<T>,
   before: Triangle<T>,
-  without_second: Triangle<T>,
   after: Triangle<T>,
-  numbers: [Int],
-  sizes: [Int],
   link: Link<T>,
   rule: fn(T, T, T, Int, Int, Int) -> T fails E,
 ) {
-  require before.is_valid(), before.has_link(link), is_step_for(step, link, numbers, sizes)
-  require tracks_clusters(table.item_count(), steps, before.is_leader, numbers, sizes)
-  require table.tracks_distances(steps, before, numbers, rule)
-  require identical(without_second.rows, before.rows),
-    without_second.is_leader == before.is_leader.with_item_at(link.second, false)
-  require after.is_leader == without_second.is_leader,
-    after.differs_only_at(without_second, link.first)
-  require is_linked_below(after, without_second, link, sizes, sizes.size, rule)
-  claim table.tracks_distances(
-    steps + [step],
-    after,
-    numbers.with_item_at(link.first, table.item_count() + steps.size),
-    rule,
-  )
+  spec count = table.item_count()
+
+  require before.rows.size == count, before.has_link(link), is_step_for(step, link, before.clusters)
+  require tracks_clusters(steps, before.clusters), table.tracks_distances(steps, before, rule)
+  require have_joined(after.clusters, before.clusters, link, count + steps.size)
+  require is_linked_below(after, before, link, before.clusters[link.second].size, count, rule)
+  require every second in 0..count {
+    every first in 0..second {
+      if first != link.first and second != link.first and after.are_leaders(first, second) {
+        identical(after.rows[second][first], before.rows[second][first])
+      }
+    }
+  }
+
+  claim table.tracks_distances(steps + [step], after, rule)
 }
 
 proof fn one_leader_is_left<T: Owned + Ordered>(triangle: Triangle<T>) {
-  require triangle.is_valid(),
-    triangle.is_closest(none),
-    triangle.rows.size == 0 or triangle.is_leader[0]
-  claim triangle.is_leader.count(is_leader => is_leader) == min(triangle.rows.size, 1)
+  require triangle.is_valid(), triangle.is_closest(none)
+  require triangle.rows.size == 0 or triangle.is_leader(0)
+  claim triangle.clusters.count(cluster => cluster.size > 0) == min(triangle.rows.size, 1)
 }

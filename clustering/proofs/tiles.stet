@@ -203,7 +203,7 @@ proof fn losing_links_changes_nothing<T: Owned + Ordered>(
   column: Int,
 ) {
   require is_closest_in(best, before, depth, row, column), triangle.differs_only_at(before, item)
-  require 0 <= item < triangle.is_leader.size, not triangle.is_leader[item]
+  require 0 <= item < triangle.clusters.size, not triangle.is_leader(item)
   require not (best is some(link) and link.has(item))
   claim is_closest_in(best, triangle, depth, row, column)
 }

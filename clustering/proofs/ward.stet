@@ -24,7 +24,7 @@ proof fn copy_is_divided_too<T: Float + Ordered>(
   spec divisor = T(headroom)
 
   require table.starts_as(before), before.is_valid()
-  require after.is_leader == before.is_leader, after.rows.size == before.rows.size
+  require after.clusters == before.clusters, after.rows.size == before.rows.size
   require every second, row in before.rows {
     identical(after.rows[second], row.map(distance => distance / divisor))
   }

@@ -52,7 +52,7 @@ pub proof fn only_cells_are_read(table: Table<Int>, members: [Int], cell: Int) {
 }
 
 // A value that's set is read back by every ordering of its members, and by no other members.
-pub fn set_then_get(edit table: Table<Int>, members: [Int], value: Int, other: [Int]) {
+pub fn set_changes_one_group(edit table: Table<Int>, members: [Int], value: Int, other: [Int]) {
   claim never panics
   claim terminates
   claim if succeeds {
@@ -68,7 +68,11 @@ pub fn set_then_get(edit table: Table<Int>, members: [Int], value: Int, other: [
 
 // After a list is set, every ordering of a listed group reads its value, and no other value has
 // changed. A list that's refused changes nothing.
-pub fn set_many_then_get(edit table: Table<Int>, entries: [(List<Int>, Int)], members: [Int]) {
+pub fn list_sets_just_its_groups(
+  edit table: Table<Int>,
+  entries: [(List<Int>, Int)],
+  members: [Int],
+) {
   claim never panics
   claim terminates
   claim table.numbering == old table.numbering
@@ -93,7 +97,7 @@ pub fn set_many_then_get(edit table: Table<Int>, entries: [(List<Int>, Int)], me
 
 // A list is accepted just when each entry's members have a cell, and no group is there twice, in
 // any order.
-pub fn set_many_or_refuse(edit table: Table<Int>, entries: [(List<Int>, Int)]) {
+pub fn only_good_lists_are_accepted(edit table: Table<Int>, entries: [(List<Int>, Int)]) {
   claim succeeds == every at, entry in entries {
     table.numbering.has_cell(entry.0)
       and every earlier in 0..at { not is_permutation(entry.0, entries[earlier].0) }
@@ -116,7 +120,7 @@ pub fn set_many_or_refuse(edit table: Table<Int>, entries: [(List<Int>, Int)]) {
 }
 
 // Changing a value in place through `get` changes the members' cell, and nothing else.
-pub fn edit_by_members(edit table: Table<Int>, members: [Int], value: Int) {
+pub fn get_edits_one_cell(edit table: Table<Int>, members: [Int], value: Int) {
   claim table.numbering == old table.numbering
   claim table.cells
     == if table.numbering.find_cell(members) is some(cell) {
@@ -129,7 +133,7 @@ pub fn edit_by_members(edit table: Table<Int>, members: [Int], value: Int) {
 }
 
 // The same goes for `get_cell`.
-pub fn edit_by_number(edit table: Table<Int>, cell: Int, value: Int) {
+pub fn get_cell_edits_one_cell(edit table: Table<Int>, cell: Int, value: Int) {
   claim table.numbering == old table.numbering
   claim table.cells
     == if 0 <= cell < table.cells.size {

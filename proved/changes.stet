@@ -83,7 +83,7 @@ pub fn removal_loses_nothing_else(edit table: Table<Int>, item: Int, gap: Gap, m
 }
 
 // After a swap, members have the value that they'd have had with the two items exchanged.
-pub fn swap_then_get(edit table: Table<Int>, a: Int, b: Int, members: [Int]) {
+pub fn swap_keeps_values(edit table: Table<Int>, a: Int, b: Int, members: [Int]) {
   claim never panics
   claim terminates
   claim if succeeds and table.numbering.has_cell(members) {
@@ -149,9 +149,9 @@ pub fn merge_loses_nothing_else(
   }
 }
 
-// In clustering, the merged item's distance to another is what the rule makes of that one's
-// distances to `kept` and to `dropped`.
-pub fn merge_then_get(
+// In a table of pairs, the merged item's value with another item is what the rule makes of that
+// one's values with `kept` and with `dropped`.
+pub fn merged_pair_has_rules_answer(
   edit table: Table<Int>,
   kept: Int,
   dropped: Int,

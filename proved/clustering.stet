@@ -3,7 +3,7 @@
 part of proved
 
 // Every table of pairs of whole numbers can be clustered by nearest and by farthest.
-pub fn cluster_any_pairs(table: Table<Int>) -> (History<Int>, History<Int>) {
+pub fn any_whole_numbers_can_be_clustered(table: Table<Int>) -> (History<Int>, History<Int>) {
   claim never panics
   claim terminates
   claim succeeds == (table.shape().group_size == 2)
@@ -12,7 +12,7 @@ pub fn cluster_any_pairs(table: Table<Int>) -> (History<Int>, History<Int>) {
 }
 
 // A cut gives each item one group, and a cut into fewer groups never splits a group of a finer one.
-pub fn cut_twice(
+pub fn coarser_cut_splits_no_group(
   history: History<Int>,
   more: Int,
   fewer: Int,

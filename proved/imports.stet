@@ -3,7 +3,7 @@
 part of proved
 
 // An imported table gives back the square's values, from both sides of the diagonal.
-pub fn import_then_get(rows: [List<Int>], diagonal: Diagonal, row: Size, column: Size) -> Int? {
+pub fn import_keeps_values(rows: [List<Int>], diagonal: Diagonal, row: Size, column: Size) -> Int? {
   require row < rows.size, column < rows.size
   claim if succeeds {
     result

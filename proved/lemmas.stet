@@ -12,21 +12,6 @@ proof fn cells_tell_groups_apart(numbering: Numbering, group: [Int], other: [Int
   }
 }
 
-proof fn survivors_are_renumbered(
-  before: Numbering,
-  after: Numbering,
-  members: [Int],
-  removed: Int,
-  gap: Gap,
-) {
-  require after.shape == before.shape, after.item_count == before.item_count - 1
-  require 0 <= removed < before.item_count, before.has_cell(members), not members.has(removed)
-
-  spec renumbered = members.map(item => number_after(item, removed, before.item_count, gap))
-  spec items = items_left(before.item_count, removed, gap)
-  claim after.has_cell(renumbered) and renumbered.map(item => items[item]) == members
-}
-
 // The cell that members have after a removal stands for the one that they had before it.
 proof fn survivor_keeps_its_cell(
   before: Numbering,
@@ -46,7 +31,7 @@ proof fn survivor_keeps_its_cell(
     and before.find_cell(after.group_at(cell).map(item => items[item])) == was
     and before.group_at(was) == members.sorted()
 
-  survivors_are_renumbered(before, after, members, removed, gap)
+  prove after.has_cell(renumbered) and renumbered.map(item => items[item]) == members
   if after.find_cell(renumbered) is some(cell) and before.find_cell(members) is some(was) {
     cell_has_its_members(after, renumbered, cell)
     cell_has_its_members(before, members, was)

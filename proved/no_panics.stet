@@ -6,14 +6,14 @@
 
 part of proved
 
-pub fn number_and_find(shape: Shape, item_count: Size, members: [Int]) -> Size {
+pub fn numbering_never_panics(shape: Shape, item_count: Size, members: [Int]) -> Size {
   claim never panics
   claim terminates
 
   Numbering.new(shape, item_count).cell_of(members)
 }
 
-pub fn make_and_read(
+pub fn making_and_reading_never_panic(
   shape: Shape,
   item_count: Size,
   take cells: List<Int>,
@@ -29,28 +29,32 @@ pub fn make_and_read(
   _ = (table.get(members), table.get_cell(cell), table.members_of(cell), table.cell_of(members))
 }
 
-pub fn take_subset(table: Table<Int>, items: [Int]) -> Table<Int> {
+pub fn subset_never_panics(table: Table<Int>, items: [Int]) -> Table<Int> {
   claim never panics
   claim terminates
 
   table.subset(items)
 }
 
-pub fn read_row(table: Table<Int>, others: [Int]) -> List<Int?> {
+pub fn row_never_panics(table: Table<Int>, others: [Int]) -> List<Int?> {
   claim never panics
   claim terminates
 
   table.row(others)
 }
 
-pub fn put_in_order(edit table: Table<Int>, order: [Int]) {
+pub fn reorder_never_panics(edit table: Table<Int>, order: [Int]) {
   claim never panics
   claim terminates
 
   table.reorder(order)
 }
 
-pub fn fill_or_refuse(shape: Shape, item_count: Size, answers: Answers<List<Int>>) -> Table<Int> {
+pub fn filled_by_never_panics(
+  shape: Shape,
+  item_count: Size,
+  answers: Answers<List<Int>>,
+) -> Table<Int> {
   claim never panics
   claim terminates
 
@@ -61,7 +65,7 @@ pub fn fill_or_refuse(shape: Shape, item_count: Size, answers: Answers<List<Int>
 // such square fits in memory, but a proof can't know that.
 const max_rows = 1 << 28
 
-pub fn import_or_refuse(rows: [List<Int>], diagonal: Diagonal) -> Table<Int> {
+pub fn import_never_panics(rows: [List<Int>], diagonal: Diagonal) -> Table<Int> {
   require rows.size <= max_rows
   claim never panics
   claim terminates
@@ -69,7 +73,7 @@ pub fn import_or_refuse(rows: [List<Int>], diagonal: Diagonal) -> Table<Int> {
   Table.from_square(rows, diagonal)
 }
 
-pub fn reconcile_or_refuse(
+pub fn reconciling_never_panics(
   rows: [List<Int>],
   diagonal: Diagonal,
   answers: Answers<(Mismatch, Int, Int)>,
@@ -83,14 +87,14 @@ pub fn reconcile_or_refuse(
   })
 }
 
-pub fn visit_all(table: Table<Int>, answers: Answers<List<Int>>) {
+pub fn each_never_panics(table: Table<Int>, answers: Answers<List<Int>>) {
   claim never panics
   claim terminates
 
   table.each((members, _) => if not answers.has(members) { fail Refused {} })
 }
 
-pub fn visit_item(table: Table<Int>, item: Int, answers: Answers<List<Int>>) {
+pub fn each_with_never_panics(table: Table<Int>, item: Int, answers: Answers<List<Int>>) {
   claim never panics
   claim terminates
 
@@ -101,8 +105,8 @@ fn look_up_whole(answers: Answers<[Int; 6]>, arguments: [Int; 6]) -> Int fails R
   answers.get(arguments) else fail Refused {}
 }
 
-// This has the claims of `cluster_by` proved for whole numbers, whatever the rule.
-pub fn cluster_whole_numbers(table: Table<Int>, answers: Answers<[Int; 6]>) -> History<Int> {
+// This also has the claims of `cluster_by` proved for whole numbers, whatever the rule.
+pub fn clustering_ints_never_panics(table: Table<Int>, answers: Answers<[Int; 6]>) -> History<Int> {
   claim never panics
   claim terminates
 
@@ -118,36 +122,40 @@ fn look_up_float(answers: FloatAnswers, x: F64, y: F64, d: F64, a: Int, b: Int, 
 }
 
 // This does the same for floats.
-pub fn cluster_floats(table: Table<F64>, answers: FloatAnswers) -> History<F64> {
+pub fn clustering_floats_never_panics(table: Table<F64>, answers: FloatAnswers) -> History<F64> {
   claim never panics
   claim terminates
 
   table.cluster_by((x, y, d, a, b, c) => look_up_float(answers, x, y, d, a, b, c))
 }
 
-pub fn cluster_by_arithmetic(table: Table<F64>, is_ward: Bool) -> History<F64> {
+pub fn mean_and_ward_never_panic(table: Table<F64>, is_ward: Bool) -> History<F64> {
   claim never panics
   claim terminates
 
   if is_ward { table.cluster_ward() } else { table.cluster_mean() }
 }
 
-// This has the claims of Ward's proved for F32 too.
-pub fn cluster_narrow_floats(table: Table<F32>) -> History<F32> {
+// This also has the claims of Ward's proved for F32.
+pub fn ward_of_f32_never_panics(table: Table<F32>) -> History<F32> {
   claim never panics
   claim terminates
 
   table.cluster_ward()
 }
 
-pub fn cut_whole_numbers(history: History<Int>, limit: Int) -> List<Int> {
+pub fn cutting_ints_never_panics(history: History<Int>, limit: Int) -> List<Int> {
   claim never panics
   claim terminates
 
   history.cut_at(limit)
 }
 
-pub fn cut_floats(history: History<F64>, group_count: Int, limit: F64) -> (List<Int>, List<Int>) {
+pub fn cutting_floats_never_panics(
+  history: History<F64>,
+  group_count: Int,
+  limit: F64,
+) -> (List<Int>, List<Int>) {
   claim never panics
   claim terminates
 

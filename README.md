@@ -1,7 +1,10 @@
 # pairtable
-A Stet package that stores one value for each unordered pair, triple or larger group of items, such as distances, correlations or compatibility scores. The values are packed in one list, so pairs take half the room of a square. Items are numbered from 0, and you can add, remove, reorder, merge and cluster them.
+pairtable is a Stet package that stores one value for each unordered pair, triple or larger group of items. It suits distances, correlations and compatibility scores, which are the same in both directions, so that a square table would waste half its cells. Items are numbered from 0, and you can add, remove, reorder, merge and cluster them.
 
-Add it to a project with `stet add DIR local/pairtable`, where DIR is this folder.
+Its main rules are proved. Every ordering of a group reaches the same cell, values stay with their items through each change, and a change that fails leaves the table as it was. [What's proved](#whats-proved) and [What's only tested](#whats-only-tested) give the details. Read [Limits and warnings](#limits-and-warnings) before you use large tables or outside data.
+
+## Getting started
+Run `stet add DIR local/pairtable` in your project, where DIR is this folder. Then save this program as src/main.stet, and run `stet run`.
 
 ```stet
 import local/pairtable { Table }
@@ -19,176 +22,176 @@ fn main() {
 
   // Items 1 and 3 become one, which is as near to each other item as the nearer of them was.
   distances.merge_items(1, 3, (_, values) => values.min() else panic("there's always a value"))
-  distances.each((pair, distance) => Console.print("{pair} {distance}"))
-  // [0, 1] 4
-  // [0, 2] 9
-  // [1, 2] 7
+  Console.print("{distances.cells}")  // [4, 9, 7]
+
+  // Clustering joins the closest items first, and a cut gives each item's group.
+  history = distances.cluster_nearest()
+  Console.print("{history.cut_into(2)}")  // [0, 0, 1]
 }
 ```
 demo/main.stet is a longer example, which clusters some cities.
 
-## Calls
-A table's shape is `pairs`, `triples`, `pairs_with_repeats`, `triples_with_repeats`, or any `Shape { group_size, has_repeats }`. With repeats, `[2, 2]` has a cell too. Members can be given in any order, and always come back in ascending order.
+## Using a table
+A table's shape is `pairs`, `triples`, `pairs_with_repeats`, `triples_with_repeats` or any `Shape { group_size, has_repeats }`. With repeats, `[2, 2]` has a cell too. You can give a group's members in any order, and they come back in ascending order.
+
+Cells are ordered by their highest member, then by their next highest, and so on. For pairs that's [0, 1], [0, 2], [1, 2], [0, 3], [1, 3], [2, 3].
 
 | Call | What it does |
 |-|-|
 | `Table<T>.new(shape)` | Makes a table with no items. |
 | `Table.filled(shape, item_count, value)`, `filled_by(…, value_of)`, `from_cells(…, cells)` | Makes one from a value, a function of the members, or a list in cell order. |
-| `Table.from_square(rows, diagonal)` | Imports a square, or fails with `NotSquare` or the first `Mismatch`. `diagonal` is `:keep_diagonal` or `:drop_diagonal`. |
+| `Table.from_square(rows, diagonal)` | Imports a square with `:keep_diagonal` or `:drop_diagonal`, or fails with `NotSquare` or the first `Mismatch`. |
 | `Table.from_square_reconciled(rows, diagonal, reconcile)` | Stores `reconcile(mismatch, above, below)` for each pair that differs. |
 | `get(members)`, `get_cell(number)` | Returns the value, which you can change in place, or none if there's no such cell. |
 | `set(members, value)` | Replaces a value. |
-| `set_many(entries)` | Replaces a value for each `(members, value)` in a list, or fails with the first `BadEntry`. |
+| `set_many(entries)` | Replaces a value for each `(members, value)` in a list, and never adds items. |
 | `cell_of(members)`, `members_of(number)` | Converts between members and cell numbers. |
-| `cells`, `item_count()`, `shape()` | The values in cell order, the number of items, and the shape. |
-| `row(others)` | Lists the value that `others` have with each item: `row([2])` for pairs, or `row([2, 5])` for triples. |
+| `cells`, `item_count()`, `shape()` | Gives the values in cell order, the number of items, or the shape. |
+| `row(others)` | Lists the value that `others` have with each item, as in `row([2])` for pairs or `row([2, 5])` for triples. |
 | `each(visit)`, `each_with(item, visit)` | Visits every cell, or those that hold an item. |
 | `add_item(value_of)` | Adds an item, and returns its number. |
 | `remove_item(item, gap)` | Removes an item and its cells. |
 | `merge_items(kept, dropped, rule, gap)` | Makes two items into one, and returns its number. |
 | `subset(items)`, `reorder(order)` | Makes item i the one that was `items[i]`, in a new table or in this one. Both copy the cells. |
 | `swap_items(a, b)` | Gives two items each other's numbers, in place. |
-| `Numbering.new(shape, item_count)` | Has `cell_count`, `cell_of`, `find_cell` and `members_of` without any storage, for up to 2^56 cells. |
+| `Numbering.new(shape, item_count)` | Offers `cell_count`, `cell_of`, `find_cell` and `members_of` without any storage. |
 
-- **Cell order.** Cells are ordered by their highest member, then by their next highest, and so on. For pairs that's [0, 1], [0, 2], [1, 2], [0, 3], [1, 3], [2, 3]. SciPy's `pdist` and R's `dist` use another order, and `from_cells` can't tell if you give it theirs.
-- **Failures.** A call fails with a `Problem` if it's given an unknown item, a repeat that isn't allowed or a list of the wrong size. `set_many` puts that in a `BadEntry`. Any callback may fail too. Either way, the table is left as it was.
-- **Memory.** A table that doesn't fit in memory ends the program, long before it has enough cells to fail with `too_many_cells`. If a size comes from outside, see that it's in range (a negative item count or a group size of 0 panics), and then check `Numbering.new(shape, item_count).cell_count`. Converting or visiting a cell also takes 8 bytes for each member, so limit the group size too.
-- **Callbacks.** One can't read the table that it's changing, so read what it needs first, such as the distance between the two items that you merge. If it can fail with a `Problem` of its own, the compiler refuses a `catch e` on the call, since it couldn't tell whose that is. Catch it in the calling function's caller, or fail with another type.
-- **Merging.** `rule(others, values)` is called for each of the merged item's cells. `others` is the cell's other members, by their old numbers, and `values` is what they had with `kept` and with `dropped`. A cell that repeats the merged item gets more: the diagonal of pairs gets (kept, kept), (kept, dropped) and (dropped, dropped). Without repeats, a cell that held both items is removed, and the rule doesn't see it.
-- **The gap.** By default (`:shift_down`) later items move down by one, as with a List's `remove`, which can move every cell. `:move_last` gives the last item the free number, as `swap_remove` does, and only touches those two items' cells.
-- **Removing many items.** Use `table = table.subset(items_to_keep)`. Removing every other item of 10,000 one at a time took over two minutes, where a subset took about 0.1 s. A removal also gives no memory back, and replacing the table with a subset does.
-- **Speed.** For 10,000 items, which is 50 million pairs, filling or importing took about 0.3 s, a removal 0.05 s, reordering 2 s, and merging them all into one with `:move_last` 3 s.
+**Failures.** A call fails with a `Problem` if it's given an unknown item, a repeat that isn't allowed or a list of the wrong size. Any callback may fail too. Either way, the table is left as it was.
 
-## Setting a list
-`set_many` sets a whole list or none of it. It works for every shape and every kind of value, and never adds items.
+**Lists.** `set_many` sets a whole list or none of it. It fails with a `BadEntry`, which has the first bad entry's `position`, counted from 0, and its `problem`. That `EntryProblem` is `refused(reason)` with the `Problem` that `set` would give, or `already_listed(position)` if an earlier entry has the same members, in any order and with any value.
 
-```stet
-import local/pairtable { Table, pairs }
+**The gap.** After a removal or a merge, later items move down by one (`:shift_down`, the default), which can move every cell. `:move_last` gives the last item the free number instead, and only touches those two items' cells.
 
-fn main() {
-  var scores = Table<Int>.from_cells(pairs, 4, [1, 2, 3, 4, 5, 6])
-  scores.set_many([([1, 3], 50), ([0, 1], 10)])
-  Console.print("{scores.cells}")  // [10, 2, 3, 4, 50, 6]
-
-  scores.set_many([([2, 3], 60), ([0, 2], 20), ([3, 2], 70)]) catch bad {
-    Console.print("{bad}")  // can't set entry 2: entry 0 has already listed its group
-    if bad.problem is :already_listed(earlier) {
-      Console.print("see lines {earlier + 1} and {bad.position + 1}")  // see lines 1 and 3
-    }
-  }
-
-  Console.print("{scores.cells}")  // [10, 2, 3, 4, 50, 6]
-}
-```
-- **Failures.** A `BadEntry` has the first bad entry's `position`, counted from 0, and its `problem`, which is an `EntryProblem`. That's `refused(reason)` with the `Problem` that `set` would give, or `already_listed(position)` if an earlier entry has the same members, in any order and with any value.
-- **Speed.** Time and memory grow with the list's length, and not with the table's size. 10,000 lists of ten took 3 ms in all on a table of 10,000 items, and one list of a million entries took 0.05 s.
+**Merging.** `rule(others, values)` is called for each of the merged item's cells. `others` is the cell's other members, by their old numbers, and `values` is what they had with `kept` and with `dropped`. A cell that repeats the merged item gets more, so the diagonal of pairs gets (kept, kept), (kept, dropped) and (dropped, dropped).
 
 ## Clustering
-Each item starts as a cluster, and each step joins the two closest, until one is left. The table has to be of pairs, and any diagonal is ignored. It's only read.
+Clustering takes a table of pairs, and ignores any diagonal. Each item starts as a cluster, and each step joins the two closest, until one is left. A cluster's leader is its lowest item. Of equally close pairs, the one whose leaders' cell comes first is joined, and its first part has the lower leader.
 
-The closest are those with the lowest value, so turn correlations or scores into distances first, or the least alike items will be joined. For correlations, one way is `Table.from_cells(table.shape(), table.item_count(), table.cells.map(r => 1.0 - r))`.
-
-```stet
-import local/pairtable { Table, pairs }
-
-fn main() {
-  places = [0.0, 11.0, 2.0, 18.0, 6.0]
-  var distances = Table.filled_by(pairs, 5, pair => (places[pair[0]] - places[pair[1]]).abs())
-  history = distances.cluster_mean()
-  for step in history.steps {
-    Console.print("{step.first} + {step.second} at {step.distance.to_fixed(1)}: {step.size} items")
-  }
-  // 0 + 2 at 2.0: 2 items
-  // 5 + 4 at 5.0: 3 items
-  // 1 + 3 at 7.0: 2 items
-  // 6 + 7 at 11.8: 5 items
-
-  Console.print("{history.cut_into(3)}")  // [0, 1, 0, 2, 0]
-  Console.print("{history.cut_at(7.0)}")  // [0, 1, 0, 1, 0]
-  distances.reorder(history.order())  // The order is [0, 2, 4, 1, 3].
-}
-```
-The linkage gives a new cluster's distance to each other one. Say its first and second parts have a and b items, are d apart, and are x and y from a cluster of c items.
+The linkage gives the new cluster's distance to each other one. Say that its first and second parts have a and b items, are d apart, and are x and y from a cluster of c items.
 
 | Call | Linkage | Distances |
 |-|-|-|
 | `cluster_nearest()`, `cluster_farthest()` | The smaller or larger of x and y | Whole numbers or floats |
 | `cluster_mean()` | (ax + by) / (a + b), never rounded to outside x and y | Floats |
 | `cluster_ward()` | The square root of ((a+c)x² + (b+c)y² − cd²) / (a+b+c), never rounded to below both x and y, and exactly d if all three are equal | Floats that are finite and not negative |
-| `cluster_by(rule)` | `rule(x, y, d, a, b, c)`, which may fail, or answer less than d | Whole numbers or floats |
+| `cluster_by(rule)` | `rule(x, y, d, a, b, c)`, which may fail, or answer less than d. It's asked once about each other cluster, in order of their leaders. | Whole numbers or floats |
 
 Each returns a `History`, which doesn't need the table any more.
 
 | Call | What it does |
 |-|-|
 | `steps`, `item_count` | Each `Step` has `first`, `second`, `distance` and `size`. Items keep their numbers, and step k makes cluster `item_count + k`. |
-| `cut_into(group_count)` | Returns each item's group number after the first `item_count - group_count` steps. |
+| `cut_into(group_count)` | Returns each item's group after the first `item_count - group_count` steps. Groups are numbered from 0, in order of their leaders. |
 | `cut_at(limit)` | Does the same for the steps before the first one that's above a distance. |
 | `order()` | Lists the items for `reorder`, with each step's first part directly before its second. |
 
-- **Leaders.** A cluster's leader is its lowest item. Of equally close pairs of clusters, the one whose leaders' cell comes first is joined, and its first part has the lower leader. Your rule is asked about the other clusters in order of their leaders, and groups are numbered from 0 in that order.
-- **Failures.** Clustering fails with your rule's failure, or a `ClusterProblem`: `not_pairs`, `nan_distance(pair)` or `unfit_for_ward(pair)` for the first such pair in cell order, or `nan_at_step(step)` if the linkage gives NaN. A cut fails with a `CutProblem`: `bad_group_count(count)` unless that's from 1 to `item_count` (or 0, if there are no items), or `nan_limit`. As with other callbacks, you can't `catch e` on a call whose rule can fail with a `ClusterProblem` of its own.
-- **Huge distances.** Ward's joins the clusters that it would if floats had no upper limit, so you can mark pairs with the largest float. A step is at infinity only if its own distance is past that, and such steps still come in the right order. If any distance between two clusters passes it, Ward's clusters the table a second time, scaled down, which takes twice as long in all. Only then, every distance below 2^-1006 (about 1.5e-303) is rounded to a multiple of 2^-1058, so some may tie or become 0. For F32, those are 2^-110 (about 7.7e-34) and 2^-133.
-- **Speed.** The time grows with the number of cells, whatever the distances. 10,000 points in a plane took 4 to 5 s with each named linkage, and 2 s when most distances tied. It needs a copy of the cells, and about half a byte more for each.
+Clustering fails with your rule's failure or with a `ClusterProblem`. That's `not_pairs`, `nan_distance(pair)` or `unfit_for_ward(pair)` for the first bad pair in cell order, or `nan_at_step(step)` if the linkage gives NaN. A cut fails with a `CutProblem`, which is `nan_limit` or `bad_group_count(count)`. The count has to be from 1 to `item_count`, or 0 if there are no items.
+
+## Limits and warnings
+### Your data
+- **Other programs order cells differently.** SciPy's `pdist` and R's `dist` do, and `from_cells` can't tell if you give it their order.
+- **A NaN doesn't match its mirror image,** so a square that has one off its diagonal has to be reconciled.
+- **A merge can drop values.** Without repeats, each cell that held both items is removed, and your rule doesn't see it. For triples, that's one cell for each other item.
+- **Clustering joins the lowest values,** so turn correlations or scores into distances first, or the least alike items will be joined. For correlations, one way is `Table.from_cells(table.shape(), table.item_count(), table.cells.map(r => 1.0 - r))`.
+- **Huge distances can cost Ward's some accuracy.** It joins the clusters that it would if floats had no upper limit, so you can mark pairs with the largest float. A step is at infinity only if its own distance is past that, and such steps still come in the right order. But if any distance between two clusters passes it, Ward's runs again, scaled down, which takes twice as long in all. Only then, every distance below 2^-1006 (about 1.5e-303) is rounded to a multiple of 2^-1058, so some may tie or become 0. For F32, those are 2^-110 (about 7.7e-34) and 2^-133.
+
+### Your program
+- **A callback can't read the table that it's changing.** Read what it needs first, such as the distance between the two items that you merge.
+- **A callback's failure needs a type of its own.** If it can fail with a `Problem`, or a linkage's rule with a `ClusterProblem`, the compiler refuses a `catch e` on the call, since it couldn't tell whose that is. Catch it in the calling function's caller, or fail with another type.
+- **`must not panic` stops a release** of a program that clusters or uses calls such as `set`, though they're proved not to panic. Put `claim never panics` at the top of `main` instead.
+
+### Memory and time
+- **A table that doesn't fit in memory ends the program.** Only one of over 2^56 cells fails with `too_many_cells`. A negative item count or a group size of 0 panics. So if a size comes from outside, see that it's in range, and then check `Numbering.new(shape, item_count).cell_count`. Limit the group size too, since converting or visiting a cell takes 8 bytes for each member.
+- **Removing many items is slow, and frees no memory.** Use `table = table.subset(items_to_keep)`, which is quick and gives the memory back.
+- **Clustering needs a copy of the cells,** and about half a byte more for each. Its time grows with the number of cells, whatever the distances.
+- **A list's time and memory grow with its length,** and not with the table's size.
+
+These times were measured for 10,000 items, which is 50 million pairs.
+
+| Work | Time |
+|-|-|
+| Filling or importing | 0.3 s |
+| Reordering | 2 s |
+| Removing one item | 0.05 s |
+| Removing every other item | Over 2 minutes, or 0.1 s by `subset` |
+| Merging all the items into one, with `:move_last` | 3 s |
+| Setting 10,000 lists of ten | 3 ms |
+| Setting one list of a million entries (on 3,000 items) | 0.05 s |
+| Clustering points in a plane, with any named linkage | 4 to 5 s, or 2 s if most distances tie |
 
 ## What's proved
-These hold for every group size and number of items, with or without repeats, within the limits under "Where the proofs stop".
+These rules hold for every group size and number of items, with or without repeats, within the limits under [Where the proofs stop](#where-the-proofs-stop). Beside each is the function that has its claim. A plain name is in the file that its heading gives, and one such as `Table.row` is the call itself.
 
-Cells and values:
-- Every ordering of the same members reaches the same cell, and no other members do.
-- Cell numbers have no gaps, and each converts back to its members.
-- `get`, `get_cell` and `members_of` return none just when there's no such cell.
-- A value that's set, or replaced through `get` or `get_cell`, is read back, and no other value changes. A row has the values that `get` returns.
-- After `set_many`, each listed group has its listed value, and every other cell has the value that it had.
-- `set_many` accepts a list just when each entry's members have a cell, and no group is listed twice in any order. Otherwise it sets nothing, and names the first bad entry and what's wrong with it.
+### Cells and values (proved/cells.stet)
+| Rule | Claim |
+|-|-|
+| Every ordering of the same members reaches the same cell, and no other members do. | `order_is_ignored`, `cells_are_not_shared` |
+| Cell numbers have no gaps, and each converts back to its members. | `cells_have_no_gaps`, `members_come_back` |
+| `get`, `get_cell` and `members_of` return none just when there's no such cell. | `only_cells_are_read` |
+| A value that's set or replaced in place is read back, and no other value changes. | `set_changes_one_group`, `get_edits_one_cell`, `get_cell_edits_one_cell` |
+| A row has the values that `get` returns. | `Table.row` |
+| After `set_many`, each listed group has its listed value, and no other has changed. | `list_sets_just_its_groups` |
+| A list is accepted just when each entry has a cell, and no group is listed twice in any order. Otherwise nothing is set, and the first bad entry is named, with what's wrong. | `only_good_lists_are_accepted`, `Table.set_many` |
 
-Changing the items:
-- Adding an item leaves every other cell's number and value as they were.
-- After a subset, a new order, a swap or a removal, each group has the value that its items had. A removal loses only the removed item's cells, whichever way it fills the gap.
-- After a merge, each of the merged item's cells has your rule's answer for the `others` and `values` that are described under "Merging". A group that held neither item keeps its value. The call returns the merged item's number.
+### Changing the items (proved/changes.stet)
+| Rule | Claim |
+|-|-|
+| Adding an item leaves every other cell's number and value as they were. | `add_moves_nothing` |
+| After a subset, a new order or a swap, each group has the value that its items had. | `Table.subset`, `Table.reorder`, `subsets_keep_values`, `swap_keeps_values` |
+| So it does after a removal, which loses only the removed item's cells. | `removal_loses_nothing_else` |
+| A merge gives each of the merged item's cells your rule's answer, and returns that item's number. A group that held neither item keeps its value. | `Table.merge_items`, `merged_pair_has_rules_answer`, `merge_loses_nothing_else` |
 
-Importing:
-- A symmetric square is imported with all its values, apart from a diagonal that you drop. Any other fails at its first mismatch, reading row by row.
-- If you reconcile a square, the mismatched cells get your values and the rest get the square's.
+### Imports (proved/imports.stet)
+| Rule | Claim |
+|-|-|
+| A symmetric square keeps all its values, apart from a diagonal that you drop. | `import_keeps_values` |
+| Any other fails at its first row of the wrong size, or else at its first mismatch, reading row by row. | `Table.from_square` |
+| If you reconcile a square, mismatched cells get your values, and the rest get the square's. | `Table.from_square_reconciled` |
 
-Callbacks:
-- `filled_by`, `add_item`, `each` and `each_with` call yours once for each of their cells, in cell order, with its members. The first two store its answer there, and the last two also pass it the cell's value.
-- `reconcile` is called once for each mismatch, row by row. A merge's rule is called as many times as the merged item has cells.
-- If one of those callbacks fails, so does the call, and the callback isn't called again.
+### Callbacks (proved/callbacks.stet)
+Each of these claims also says that a callback isn't called again after it fails, and that the call then fails too.
 
-Failures, apart from clustering's:
-- A call fails only if its input is invalid, there would be over 2^56 cells, or your callback fails. A change that fails leaves the table as it was.
-- A refusal's `Problem` is true of your input, and `NotSquare` describes the first row of the wrong size.
-- Every call of a Table or a Numbering finishes, and doesn't panic.
+| Rule | Claim |
+|-|-|
+| `filled_by` and `add_item` call yours once for each new cell, in order, with its members, and store its answer there. | `filling_asks_once`, `adding_asks_once`, `Table.filled_by`, `Table.add_item` |
+| `each` and `each_with` visit their cells once each, in order, with their members and values. | `each_visits_once`, `each_with_visits_once` |
+| `reconcile` is called once for each mismatch, row by row. | `reconciling_asks_once` |
+| A merge's rule is called as many times as the merged item has cells. | `merging_asks_once` |
 
-Clustering:
-- When `cluster_by` returns a history, its steps go on until one cluster is left. Each joins the two closest clusters, ties included, by the distances that your table and your rule give, and lists the right parts, distance and size.
-- Your table doesn't change. The compiler sees to that, since clustering can only read it.
-- `cluster_by` and `cluster_ward` refuse a table that isn't of pairs, or has a NaN between two items. If they blame a pair, it's the first bad one in cell order.
-- Nearest and farthest accept every table of pairs of Int. That a good table of floats is accepted is only tested.
-- With Ward's, no step's distance is below that of the step before it. Its linkage gives exactly d when x, y and d are equal, and never less than the smaller of x and y.
-- The mean's formula, in F64, never gives a number outside x and y. That `cluster_mean` uses it correctly is only tested.
-- A cut gives each item one group. Two items share it just when the cut's steps put them in one cluster, and groups are numbered in order of their leaders.
-- A cut into fewer groups never splits a group of a finer one.
-- A cut is refused just when its count is out of range or its distance is NaN.
-- Clustering and cuts finish, and don't panic.
+### Clusters and cuts (proved/clustering.stet)
+| Rule | Claim |
+|-|-|
+| The steps of `cluster_by` go on until one cluster is left. Each joins the two closest, ties included, by the distances that your table and rule give, and lists the right parts, distance and size. | `Table.cluster_by` |
+| `cluster_by` and Ward's refuse a table that isn't of pairs, or has a NaN between two items. Ward's refuses a negative or infinite distance too. A pair that they blame is the first bad one in cell order. | `Table.cluster_by`, `Table.cluster_ward` |
+| Nearest and farthest accept every table of pairs of Int. | `any_whole_numbers_can_be_clustered` |
+| Ward's steps never go down. | `Table.cluster_ward` |
+| Its linkage gives exactly d when x, y and d are equal, and never less than both x and y. | `ward_linkage` in clustering/ward.stet |
+| The mean's formula, in F64, never gives a number outside x and y. | `weighted` in clustering/mean.stet |
+| A cut gives each item one group, numbered in order of the leaders. Two items share a group just when the cut's steps put them in one cluster. A cut is refused just when its count is out of range or its distance is NaN. | `History.cut_into`, `History.cut_at` |
+| A cut into fewer groups never splits a group of a finer one. | `coarser_cut_splits_no_group` |
+
+Clustering never changes your table, since the compiler only lets it read.
+
+### Failures and panics (proved/no_panics.stet)
+| Rule | Claim |
+|-|-|
+| Apart from clustering, a call fails only if its input is invalid, there would be over 2^56 cells, or your callback fails. Its `Problem` is true of your input, and a change that fails leaves the table as it was. | The call itself, such as `Table.set` |
+| Every call of a Table or a Numbering, and every cut, finishes and doesn't panic. | A name such as `row_never_panics`, or else the call's rule above |
 
 ### Where the proofs stop
-- They're for tables of Int. Clustering's are for F64 too, and Ward's are for F64 and F32. The code is the same for other types, and a few of those are tested. With floats, a NaN doesn't match its mirror image, so a square that has one off its diagonal has to be reconciled.
+- They're for tables of Int. Clustering's are for F64 too, and Ward's are for F64 and F32. The code is the same for other types, and a few of those are tested.
 - They're for any callback that finishes, doesn't panic, and gives the same arguments the same answer. Callbacks that count their calls are tested.
-- They start from sizes that are in range. An item count that's negative, or a group size of 0, panics in your own code before the call begins.
-- They assume that memory doesn't run out, and that an import has at most 2^28 rows, which is more than memory could hold. Speed is only measured.
-- A program that says `must not panic` is refused a release if it clusters, or uses calls such as `set`, though they're proved not to panic. Put `claim never panics` at the top of its `main` instead, and it's released.
-- `stet prove` lists some proof steps as "Not proved, since this program doesn't build their code". That's about the demo and the scripts in test/, which don't use every call. The same run proves those steps for the package, and `stet prove proved.stet` checks the package alone.
+- They assume that sizes are in range, that memory doesn't run out, and that an import has at most 2^28 rows, which is more than memory could hold.
+- Indexes and sums that the compiler doesn't prove in your build are checked at run time.
+- `stet prove` lists some steps as "Not proved, since this program doesn't build their code". That's about the demo and the scripts, which don't use every call. The same run proves those steps for the package, and `stet prove proved.stet` checks the package alone.
 
-### What's only tested
-- The order of the calls to a merge's rule.
-- That a callback's failure reaches you unchanged, which `Problem` you get when several are true, and the text of each failure.
-- That the reason in a `BadEntry` is the very one that `set` gives. It's proved to be the one that `cell_of` gives.
-- What the four named shapes are, and that the default gap is `:shift_down`.
-- That nearest, farthest, mean and Ward's follow the formulas in the table above, and which distances Ward's finds unfit. They take their steps by the same code as `cluster_by`.
-- That Ward's joins the clusters that it would if floats had no upper limit, that a step is infinite only if it's past the largest float, and that multiplying by a power of two changes no join.
-- How often a linkage's rule is called and in what order, and that `nan_at_step` comes only when it gives NaN, with the right step.
-- That a cut into g groups has exactly g, and everything about `order()`.
+## What's only tested
+- A callback's failure reaches you unchanged, and a merge calls its rule in cell order.
+- The tests fix which `Problem` you get when several are true, the text of each failure, the four named shapes and the default gap.
+- The reason in a `BadEntry` is the one that `set` gives. It's proved to be the one that `cell_of` gives.
+- Clustering accepts a good table of floats, and the four named linkages follow their formulas. They take their steps by the same code as `cluster_by`.
+- Ward's joins the clusters that it would if floats had no upper limit, a step is infinite only if it's past the largest float, and multiplying by a power of two changes no join.
+- A linkage's rule is called as often as it should be, and in order. `nan_at_step` comes only when it gives NaN, with the right step.
+- A cut into g groups has exactly g, and `order()` is right.
 
-The tests also compare the package with a plain model, on small tables with groups of up to four, on a few with groups of up to 17 or thousands of cells, and on generated histories. `set_many` is compared with setting the entries one by one. Clustering is compared with a search of every cell and a merge by hand, on up to 530 items. Scripts check tables of millions of cells, a list of a million entries, and clusterings of 10,000 items. Indexes and sums that the compiler doesn't prove in your build are checked at run time.
+The tests in tests/ also compare the package with a plain model, on small tables with groups of up to four, on a few with groups of up to 17 or thousands of cells, and on generated changes. They compare `set_many` with setting entries one by one, and clustering with a search by hand, on up to 530 items. The scripts in test/ check tables of millions of cells, a list of a million entries, and clusterings of 10,000 items. Speed is only measured.
